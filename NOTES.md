@@ -1,0 +1,22 @@
+# Notes
+
+## Open questions
+- **Can a delay be negative?** If every item already moves later, as in the juggling pattern 5 3 1,
+  the whole pattern could run earlier. We take a delay to be 0 or more, so that pattern's is 0, and
+  its storage is its three balls. The other reading is `-shifts.min()`.
+- **What is "how far apart it spreads neighbors"?** We take the worst case: the smallest distance
+  after reordering between two items that were next to each other, across block boundaries too.
+- **What is storage?** We take it to be the items that are held between two ticks, when one item
+  arrives and one leaves on each tick, at the least delay. An item that leaves on the tick of its
+  arrival needs none.
+
+## Rules that must always hold
+1. A pattern that sends two items to the same position is refused, with a pair that really
+   collides. No other pattern is said to collide.
+2. A pattern followed by its inverse leaves every position unchanged.
+3. The reported delay is the smallest under which no item leaves before it arrives.
+4. Composing two patterns moves every item as the first and then the second would, whatever their
+   periods.
+5. The reported period is the shortest, and finding it changes no item's move.
+6. The reported storage is enough to run the pattern without losing an item, and no less would do.
+7. No two neighbors end up closer than the reported spread, and some two end up that close.
