@@ -18,3 +18,14 @@ pub fn has_collision(shifts: [Int]) -> Bool {
   for position in 0..stretch { taken.add(destination(shifts, position)) }
   taken.size < stretch
 }
+
+pub fn period(shifts: [Int]) -> Int {
+  var step = 1
+  while any at in 0..stretch {
+    destination(shifts, at + step) != destination(shifts, at) + step
+  } {
+    step += 1
+  }
+
+  step
+}

@@ -6,7 +6,7 @@
 
 pub module
 
-part proofs/cycles
+part period, proofs/cycles, proofs/period
 
 must only panic explicitly
 
@@ -37,8 +37,10 @@ Problem is Shown {
   }
 }
 
+// A pattern keeps only its shortest cycle, so two are `==` if they move every item alike.
 pub type Pattern { pub readonly shifts: List<Shift> } where shifts.size > 0
   claim is_collision_free(@shifts)
+  claim is_shortest(@shifts)
 
 // The place of a position in a cycle, counted from 0.
 spec fn phase_of(position: Int, period: Int) -> Int {
@@ -91,7 +93,7 @@ pub fn from_shifts(shifts: [Int]) -> Pattern fails Problem {
   }
 
   if find_collision(checked) is some(pair) { fail :collision(pair) }
-  Pattern { shifts: checked }
+  shortened(checked)
 }
 
 // Two items collide if they land in the same phase, since one of them then meets a repeat of the

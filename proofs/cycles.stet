@@ -31,3 +31,15 @@ proof fn stays_apart(shifts: [Int], a: Int, b: Int) {
   lands_like_its_phase(shifts, a)
   lands_like_its_phase(shifts, b)
 }
+
+// The repeat of item `b` that item `a` meets, if they land in the same phase.
+spec fn meeting(shifts: [Int], a: Int, b: Int) -> Int { b + moved(shifts, a) - moved(shifts, b) }
+
+proof fn same_landing_collides(shifts: [Int], a: Int, b: Int) {
+  require 0 <= b < a < shifts.size, landing(shifts, a) == landing(shifts, b)
+  claim meeting(shifts, a, b) != a and moved(shifts, meeting(shifts, a, b)) == moved(shifts, a)
+
+  phase_is_unique(a, shifts.size, 0, a)
+  phase_is_unique(b, shifts.size, 0, b)
+  same_phase_after_adding(moved(shifts, a), moved(shifts, b), -shifts[b], shifts.size)
+}

@@ -1,0 +1,154 @@
+// Lemmas about the steps at which a cycle repeats.
+
+part of reorder
+
+proof fn repeats_every_cycle(shifts: [Int]) {
+  claim repeats_every(shifts, shifts.size)
+
+  prove every item in 0..shifts.size {
+    moved(shifts, item + shifts.size) == moved(shifts, item) + shifts.size
+  } by {
+    phase_is_unique(item + shifts.size, shifts.size, 1, item)
+    phase_is_unique(item, shifts.size, 0, item)
+  }
+}
+
+proof fn repeats_everywhere(shifts: [Int], step: Int, position: Int) {
+  require shifts.size > 0, repeats_every(shifts, step)
+  claim moved(shifts, position + step) == moved(shifts, position) + step
+
+  phase = phase_of(position, shifts.size)
+  phase_is_unique(phase, shifts.size, 0, phase)
+  same_phase_after_adding(position, phase, step, shifts.size)
+  prove moved(shifts, phase + step) == moved(shifts, phase) + step
+}
+
+proof fn repeats_many_times(shifts: [Int], step: Int, times: Int, position: Int) {
+  require shifts.size > 0, repeats_every(shifts, step)
+  claim moved(shifts, position + times * step) == moved(shifts, position) + times * step
+  decreases if times < 0 { -times } else { times }
+
+  if times > 0 {
+    repeats_many_times(shifts, step, times - 1, position)
+    repeats_everywhere(shifts, step, position + (times - 1) * step)
+  } else if times < 0 {
+    repeats_many_times(shifts, step, times + 1, position)
+    repeats_everywhere(shifts, step, position + times * step)
+  }
+}
+
+// This is a step of Euclid's algorithm, and is why the shortest period divides the size.
+proof fn remainder_repeats(shifts: [Int], step: Int) {
+  require shifts.size > 0, step > 0
+  claim if repeats_every(shifts, step) { repeats_every(shifts, shifts.size % step) }
+
+  if repeats_every(shifts, step) {
+    rest = shifts.size % step
+    repeats_every_cycle(shifts)
+    prove every item in 0..shifts.size {
+      moved(shifts, item + rest) == moved(shifts, item) + rest
+    } by {
+      repeats_many_times(shifts, step, shifts.size / step, item + rest)
+      repeats_everywhere(shifts, shifts.size, item)
+    }
+  }
+}
+
+proof fn repeat_matches(shifts: [Int], step: Int, item: Int) {
+  require repeats_every(shifts, step), 0 <= item <= item + step < shifts.size
+  claim shifts[item] == shifts[item + step]
+
+  repeats_everywhere(shifts, step, item)
+  phase_is_unique(item, shifts.size, 0, item)
+  phase_is_unique(item + step, shifts.size, 0, item + step)
+}
+
+// If the cycle repeated at a step of at most `item`, the mismatch would have shown that much
+// sooner.
+proof fn mismatch_rules_out(shifts: [Int], candidate: Int, item: Int) {
+  require matches_up_to(shifts, candidate, item), 0 <= item < shifts.size - candidate
+  require shifts[item] != shifts[item + candidate]
+  claim not repeats_every(shifts, candidate)
+  claim every step in 1..=item { not repeats_every(shifts, step) }
+
+  if repeats_every(shifts, candidate) { repeat_matches(shifts, candidate, item) }
+  prove every step in 1..=item { not repeats_every(shifts, step) } by {
+    if repeats_every(shifts, step) {
+      repeat_matches(shifts, step, item - step)
+      repeat_matches(shifts, step, item - step + candidate)
+    }
+  }
+}
+
+proof fn matches_first_cycle(shifts: [Int], step: Int, item: Int) {
+  require step > 0, matches_up_to(shifts, step, shifts.size - step), 0 <= item < shifts.size
+  claim shifts[item] == shifts[phase_of(item, step)]
+  decreases item
+
+  if item >= step {
+    matches_first_cycle(shifts, step, item - step)
+    phase_is_unique(item, step, (item - step).floor_div(step) + 1, phase_of(item - step, step))
+  } else {
+    phase_is_unique(item, step, 0, item)
+  }
+}
+
+proof fn matching_divisor_repeats(shifts: [Int], step: Int) {
+  require 0 < step <= shifts.size, shifts.size % step == 0
+  require matches_up_to(shifts, step, shifts.size - step)
+  claim repeats_every(shifts, step)
+
+  size = shifts.size
+  prove every item in 0..size { moved(shifts, item + step) == moved(shifts, item) + step } by {
+    phase_is_unique(item, size, 0, item)
+    if item + step < size {
+      phase_is_unique(item + step, size, 0, item + step)
+    } else {
+      phase_is_unique(item + step, size, 1, item + step - size)
+      phase_is_unique(item, step, size / step - 1, item + step - size)
+      matches_first_cycle(shifts, step, item)
+    }
+  }
+}
+
+proof fn first_cycle_moves_alike(shifts: [Int], period: Int, position: Int) {
+  require 0 < period <= shifts.size, repeats_every(shifts, period)
+  claim moved(shifts[..period], position) == moved(shifts, position)
+
+  phase = phase_of(position, period)
+  repeats_many_times(shifts, period, position.floor_div(period), phase)
+  phase_is_unique(phase, shifts.size, 0, phase)
+}
+
+proof fn first_cycle_is_a_pattern(shifts: [Int], period: Int) {
+  require 0 < period <= shifts.size, repeats_every(shifts, period), is_collision_free(shifts)
+  require every step in 1..period { not repeats_every(shifts, step) }
+  claim is_collision_free(shifts[..period]) and is_shortest(shifts[..period])
+
+  cycle = shifts[..period]
+  prove every a in 0..period {
+    every b in 0..a { landing(cycle, a) != landing(cycle, b) }
+  } by {
+    if landing(cycle, a) == landing(cycle, b) {
+      other = meeting(cycle, a, b)
+      same_landing_collides(cycle, a, b)
+      first_cycle_moves_alike(shifts, period, a)
+      first_cycle_moves_alike(shifts, period, other)
+      stays_apart(shifts, a, other)
+    }
+  }
+
+  prove every step in 1..period { not repeats_every(cycle, step) } by {
+    if repeats_every(cycle, step) {
+      prove every item in 0..shifts.size {
+        moved(shifts, item + step) == moved(shifts, item) + step
+      } by {
+        repeats_everywhere(cycle, step, item)
+        first_cycle_moves_alike(shifts, period, item)
+        first_cycle_moves_alike(shifts, period, item + step)
+      }
+
+      prove repeats_every(shifts, step)
+    }
+  }
+}
