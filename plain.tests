@@ -29,3 +29,14 @@ pub fn period(shifts: [Int]) -> Int {
 
   step
 }
+
+// Few random cycles are free of collisions, so tests generate these. Any cycle that's free of them
+// can be made by permuting its phases, and then moving each item by some whole cycles.
+pub data Move { rank: u8, cycles: Cycles }
+pub type Cycles = Int where -2 <= it <= 2
+pub type Moves = List<Move> where 1 <= it.size <= 6
+
+pub fn shifts_of(moves: Moves) -> List<Int> {
+  phases = List.filled_by(moves.size, item => item).sorted_by(item => moves[item].rank)
+  List.filled_by(moves.size, item => phases[item] - item + moves[item].cycles * moves.size)
+}

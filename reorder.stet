@@ -6,7 +6,7 @@
 
 pub module
 
-part period, proofs/cycles, proofs/period
+part period, algebra, proofs/cycles, proofs/period, proofs/algebra
 
 must only panic explicitly
 
