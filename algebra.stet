@@ -26,6 +26,63 @@ pub fn Pattern.inverse(self) -> Pattern {
   Pattern { shifts: inverse }
 }
 
+// How far an item moves under one cycle and then another.
+spec fn combined_shift(first: [Int], second: [Int], position: Int) -> Int {
+  moved(second, moved(first, position)) - position
+}
+
+// Returns the pattern that moves each item as this one does, and then as `next` does.
+//
+// This works through the least common multiple of the two periods, which can be as large as their
+// product. Pass `max_period` to refuse a multiple that you have no memory for.
+pub fn Pattern.then(self, next: Pattern, max_period: Int = Int.max_value()) -> Pattern
+    fails Problem {
+  claim if succeeds {
+    every position: Int {
+      moved(result.shifts, position) == moved(next.shifts, moved(@shifts, position))
+    }
+  }
+
+  claim not fails Problem.empty and not fails Problem.collision(_)
+  claim (fails Problem.period_too_long(_))
+    == (@period() * (next.period() / @period().gcd(next.period())) > max_period)
+  claim if fails Problem.shift_too_large(item) {
+    not (-max_shift <= combined_shift(@shifts, next.shifts, item) <= max_shift)
+  }
+
+  period =
+    common_period(@period(), next.period(), max_period) else fail :period_too_long(max_period)
+  var shifts = List<Shift>()
+  shifts.reserve(period)
+  for item in 0..period {
+    invariant shifts.size == item
+    invariant every done in 0..item { shifts[done] == combined_shift(@shifts, next.shifts, done) }
+
+    shift = next.destination(@destination(item)) - item
+    shifts.push(Shift.of(shift) else fail :shift_too_large(item))
+  }
+
+  proof composition_is_collision_free(@shifts, next.shifts, shifts)
+  prove every position: Int {
+    moved(shifts, position) == moved(next.shifts, moved(@shifts, position))
+  } by {
+    composes_everywhere(@shifts, next.shifts, shifts, position)
+  }
+
+  shortened(shifts)
+}
+
+// Returns the least common multiple of two periods, or none if that's over the limit.
+fn common_period(a: Int, b: Int, limit: Int) -> Int? {
+  proved require a > 0, b > 0
+  claim (result is none) == (a * (b / a.gcd(b)) > limit)
+  claim if result is some(period) { period > 0 and period % a == 0 and period % b == 0 }
+
+  proof is_common_multiple(a, b, a.gcd(b))
+  period = try a.checked_mul(b / a.gcd(b))
+  if period <= limit { period } else { none }
+}
+
 // A pattern followed by its inverse leaves every position unchanged, and so does the other order.
 // The second claim also shows that a pattern leaves no position empty.
 pub proof fn inverse_undoes(pattern: Pattern, position: Int) {

@@ -96,3 +96,16 @@ pub proof fn repeats_after_its_period(pattern: Pattern, position: Int) {
 
   repeats_everywhere(pattern.shifts, pattern.period(), position)
 }
+
+// Patterns that move every item alike are equal, however they were made.
+pub proof fn same_moves_are_equal(a: Pattern, b: Pattern) {
+  require every position: Int { moved(a.shifts, position) == moved(b.shifts, position) }
+  claim a.shifts == b.shifts
+
+  shares_period(a, b)
+  shares_period(b, a)
+  prove every item in 0..a.shifts.size { a.shifts[item] == b.shifts[item] } by {
+    phase_is_unique(item, a.shifts.size, 0, item)
+    prove moved(a.shifts, item) == moved(b.shifts, item)
+  }
+}

@@ -25,6 +25,7 @@ pub type Problem =
   | empty
   | collision(Collision)
   | shift_too_large(Int)  // This holds the position of an item that would move too far.
+  | period_too_long(Int)  // This holds the `max_period` that would have been passed.
 
 Problem is Shown {
   fn text(self) -> Text {
@@ -33,6 +34,7 @@ Problem is Shown {
       :collision(pair) =>
         "items {pair.first} and {pair.second} would both go to position {pair.destination}"
       :shift_too_large(item) => "item {item} would move by more than 2^60 positions"
+      :period_too_long(limit) => "the cycle would be longer than max_period, which is {limit}"
     }
   }
 }
@@ -77,6 +79,7 @@ pub fn from_shifts(shifts: [Int]) -> Pattern fails Problem {
     every position: Int { moved(result.shifts, position) == moved(shifts, position) }
   }
 
+  claim never fails Problem.period_too_long(_)
   claim if fails Problem.empty { shifts.size == 0 }
   claim if fails Problem.collision(pair) { collides(shifts, pair) }
   claim if fails Problem.shift_too_large(item) {
@@ -94,6 +97,13 @@ pub fn from_shifts(shifts: [Int]) -> Pattern fails Problem {
 
   if find_collision(checked) is some(pair) { fail :collision(pair) }
   shortened(checked)
+}
+
+// Returns the pattern that moves nothing.
+pub fn identity() -> Pattern {
+  claim result.shifts == [0]
+
+  Pattern { shifts: [0] }
 }
 
 // Two items collide if they land in the same phase, since one of them then meets a repeat of the

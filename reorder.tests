@@ -44,6 +44,7 @@ test "a cycle is refused exactly when a search of the stream finds a collision" 
 
 test "problems read as sentences" {
   expect "{Problem.empty}" == "a pattern needs at least one item in its cycle"
+  expect "{Problem.period_too_long(9)}" == "the cycle would be longer than max_period, which is 9"
   expect "{Problem.shift_too_large(2)}" == "item 2 would move by more than 2^60 positions"
   expect "{Problem.collision(Collision { first: 0, second: 3, destination: 4 })}"
     == "items 0 and 3 would both go to position 4"

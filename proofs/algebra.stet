@@ -59,3 +59,61 @@ proof fn inverse_is_a_pattern(shifts: [Int], inverse: [Int]) {
     }
   }
 }
+
+proof fn is_common_multiple(a: Int, b: Int, divisor: Int) {
+  require a > 0, b > 0, divisor > 0, a % divisor == 0, b % divisor == 0
+
+  spec multiple = a * (b / divisor)
+  claim multiple > 0 and multiple % a == 0 and multiple % b == 0
+
+  division_is_unique(multiple, a, b / divisor, 0)
+  multiply_both_sides(a, a / divisor * divisor, b / divisor)
+  multiply_both_sides(b, b / divisor * divisor, a / divisor)
+  division_is_unique(multiple, b, a / divisor, 0)
+}
+
+spec fn is_composition(first: [Int], second: [Int], both: [Int]) -> Bool {
+  first.size > 0
+    and second.size > 0
+    and both.size > 0
+    and both.size % first.size == 0
+    and both.size % second.size == 0
+    and every item, shift in both { shift == combined_shift(first, second, item) }
+}
+
+proof fn repeats_at_multiples(shifts: [Int], multiple: Int, times: Int, position: Int) {
+  require shifts.size > 0, multiple % shifts.size == 0
+  claim moved(shifts, position + times * multiple) == moved(shifts, position) + times * multiple
+
+  repeats_every_cycle(shifts)
+  multiply_both_sides(multiple, multiple / shifts.size * shifts.size, times)
+  repeats_many_times(shifts, shifts.size, times * (multiple / shifts.size), position)
+}
+
+proof fn composes_everywhere(first: [Int], second: [Int], both: [Int], position: Int) {
+  require is_composition(first, second, both)
+  claim moved(both, position) == moved(second, moved(first, position))
+
+  phase = phase_of(position, both.size)
+  cycles = position.floor_div(both.size)
+  repeats_at_multiples(first, both.size, cycles, phase)
+  repeats_at_multiples(second, both.size, cycles, moved(first, phase))
+}
+
+proof fn composition_is_collision_free(first: [Int], second: [Int], both: [Int]) {
+  require is_composition(first, second, both), is_collision_free(first), is_collision_free(second)
+  claim is_collision_free(both)
+
+  prove every a in 0..both.size {
+    every b in 0..a { landing(both, a) != landing(both, b) }
+  } by {
+    if landing(both, a) == landing(both, b) {
+      other = meeting(both, a, b)
+      same_landing_collides(both, a, b)
+      composes_everywhere(first, second, both, a)
+      composes_everywhere(first, second, both, other)
+      stays_apart(first, a, other)
+      stays_apart(second, moved(first, a), moved(first, other))
+    }
+  }
+}

@@ -152,3 +152,18 @@ proof fn first_cycle_is_a_pattern(shifts: [Int], period: Int) {
     }
   }
 }
+
+proof fn shares_period(a: Pattern, b: Pattern) {
+  require every position: Int { moved(a.shifts, position) == moved(b.shifts, position) }
+  claim b.shifts.size <= a.shifts.size
+
+  step = a.shifts.size
+  repeats_every_cycle(a.shifts)
+  prove every item in 0..b.shifts.size {
+    moved(b.shifts, item + step) == moved(b.shifts, item) + step
+  } by {
+    repeats_everywhere(a.shifts, step, item)
+  }
+
+  prove repeats_every(b.shifts, step)
+}
