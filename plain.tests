@@ -40,3 +40,9 @@ pub fn shifts_of(moves: Moves) -> List<Int> {
   phases = List.filled_by(moves.size, item => item).sorted_by(item => moves[item].rank)
   List.filled_by(moves.size, item => phases[item] - item + moves[item].cycles * moves.size)
 }
+
+pub fn delay(shifts: [Int]) -> Int {
+  var ticks = 0
+  while any at in 0..stretch { destination(shifts, at) + ticks < at } { ticks += 1 }
+  ticks
+}

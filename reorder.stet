@@ -6,7 +6,7 @@
 
 pub module
 
-part period, algebra, proofs/cycles, proofs/period, proofs/algebra
+part period, algebra, timing, proofs/cycles, proofs/period, proofs/algebra
 
 must only panic explicitly
 
