@@ -46,3 +46,16 @@ pub fn delay(shifts: [Int]) -> Int {
   while any at in 0..stretch { destination(shifts, at) + ticks < at } { ticks += 1 }
   ticks
 }
+
+// The most items that have arrived and not left, at the end of any tick.
+pub fn storage(shifts: [Int]) -> Int {
+  ticks = delay(shifts)
+  var departures = List<Int>(), most = 0
+  for tick in 0..stretch {
+    departures.push(destination(shifts, tick) + ticks)
+    departures.retain(departure => departure > tick)
+    most = max(most, departures.size)
+  }
+
+  most
+}

@@ -6,7 +6,8 @@
 
 pub module
 
-part period, algebra, timing, proofs/cycles, proofs/period, proofs/algebra
+part period, algebra, timing
+part proofs/cycles, proofs/period, proofs/algebra, proofs/storage
 
 must only panic explicitly
 

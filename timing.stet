@@ -35,6 +35,44 @@ pub fn Pattern.runnable(self) -> Pattern fails Problem {
   @then(Pattern { shifts: [@delay()] })
 }
 
+// How many of the items in `from..to` are still there at the start of a tick.
+spec fn waiting(shifts: [Int], delay: Int, from: Int, to: Int, tick: Int) -> Int {
+  decreases to - from
+
+  if from >= to { return 0 }
+  is_there = moved(shifts, from) + delay >= tick
+  waiting(shifts, delay, from + 1, to, tick) + if is_there { 1 } else { 0 }
+}
+
+// Every item before `from` has left by the start of the tick.
+spec fn is_long_before(shifts: [Int], delay: Int, from: Int, tick: Int) -> Bool {
+  every shift in shifts { from + shift + delay <= tick }
+}
+
+// How many cycles begin while each of the first `count` items waits, added up.
+spec fn crossings(shifts: [Int], delay: Int, count: Int) -> Int {
+  if count <= 0 or count > shifts.size { return 0 }
+  crossings(shifts, delay, count - 1) + (count - 1 + shifts[count - 1] + delay) / shifts.size
+}
+
+// Returns how many items are waiting between any two ticks, under the pattern's delay. For a
+// juggler that's the number of balls.
+pub fn Pattern.storage(self) -> Int {
+  claim result == crossings(@shifts, @delay(), @period())
+
+  // An item that waits across `n` starts of a cycle has `n` repeats waiting at each of them.
+  delay = @delay()
+  var total = 0
+  for item, shift in @shifts {
+    invariant total == crossings(@shifts, delay, item)
+    invariant 0 <= total and total * @period() <= item * (@period() + 2 * max_shift)
+
+    total += (item + shift + delay) / @period()
+  }
+
+  total
+}
+
 // Under the reported delay, no item of the stream leaves before it arrives.
 pub proof fn delay_is_enough(pattern: Pattern, position: Int) {
   claim moved(pattern.shifts, position) + pattern.delay() >= position
@@ -50,4 +88,13 @@ pub proof fn delay_is_least(pattern: Pattern, smaller: Int) {
   } by {
     phase_is_unique(item, pattern.period(), 0, item)
   }
+}
+
+// At the start of every tick, the items that have arrived and haven't left number exactly the
+// reported storage.
+pub proof fn storage_is_exact(pattern: Pattern, from: Int, tick: Int) {
+  require is_long_before(pattern.shifts, pattern.delay(), from, tick)
+  claim waiting(pattern.shifts, pattern.delay(), from, tick, tick) == pattern.storage()
+
+  waiting_is_crossings(pattern.shifts, pattern.inverse().shifts, pattern.delay(), from, tick)
 }

@@ -22,3 +22,20 @@ test "adding the delay is refused if an item would move too far" {
   expect widest.delay() == max_shift
   expect widest.runnable() fails :shift_too_large(0)
 }
+
+test "a juggling pattern's storage is its balls" {
+  expect from_shifts(each([3], [5, 3, 1], [4, 4, 1], [5, 1], [6, 0])).storage() == 3
+  expect from_shifts([9, 7, 5, 3, 1]).storage() == 5
+  expect identity().storage() == 0
+}
+
+test "the storage is the most that a run holds" (moves: Moves) {
+  shifts = plain.shifts_of(moves)
+  expect from_shifts(shifts).storage() == plain.storage(shifts)
+}
+
+test "the storage of the longest waits doesn't overflow" {
+  expect from_shifts([max_shift]).storage() == max_shift
+  shifts = List.filled_by(1024, item => if item == 0 { -max_shift } else { max_shift })
+  expect from_shifts(shifts).storage() == 2 * max_shift / 1024 * 1023
+}
