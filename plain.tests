@@ -59,3 +59,14 @@ pub fn storage(shifts: [Int]) -> Int {
 
   most
 }
+
+pub fn spread(shifts: [Int], reach: Int) -> Int {
+  var closest = Int.max_value()
+  for a in 0..stretch {
+    for b in a + 1..=a + reach {
+      closest = min(closest, (destination(shifts, a) - destination(shifts, b)).abs())
+    }
+  }
+
+  closest
+}

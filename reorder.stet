@@ -6,7 +6,7 @@
 
 pub module
 
-part period, algebra, timing
+part period, algebra, timing, spread
 part proofs/cycles, proofs/period, proofs/algebra, proofs/storage
 
 must only panic explicitly

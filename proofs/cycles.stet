@@ -15,6 +15,19 @@ proof fn same_phase_after_adding(a: Int, b: Int, amount: Int, period: Int) {
   phase_is_unique(a + amount, period, cycles, phase_of(b + amount, period))
 }
 
+proof fn next_phase(position: Int, period: Int) {
+  require period > 0
+
+  spec next = phase_of(position, period) + 1
+  claim phase_of(position + 1, period) == if next == period { 0 } else { next }
+
+  if next == period {
+    phase_is_unique(position + 1, period, position.floor_div(period) + 1, 0)
+  } else {
+    phase_is_unique(position + 1, period, position.floor_div(period), next)
+  }
+}
+
 // An item lands in the same phase as the item of the first cycle that it repeats.
 proof fn lands_like_its_phase(shifts: [Int], position: Int) {
   require shifts.size > 0

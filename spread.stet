@@ -1,0 +1,91 @@
+// How far apart a pattern spreads items that start close together.
+
+part of reorder
+
+// The furthest apart that two items can start and still count as neighbors.
+pub type Reach = Int where 1 <= it <= max_shift
+
+// How far apart an item and the one `distance` places on end up.
+spec fn gap(shifts: [Int], position: Int, distance: Int) -> Int {
+  difference = moved(shifts, position + distance) - moved(shifts, position)
+  max(difference, -difference)
+}
+
+// Returns the closest that two neighbors end up, so a burst of errors that's this long can hit only
+// one of them. By default, neighbors are next to each other. This takes time in proportion to the
+// period times the reach.
+pub fn Pattern.spread(self, reach: Reach = 1) -> Int {
+  claim result >= 1
+  claim every distance in 1..=reach {
+    every item in 0..@period() { gap(@shifts, item, distance) >= result }
+  }
+
+  claim any distance in 1..=reach {
+    any item in 0..@period() { gap(@shifts, item, distance) == result }
+  }
+
+  var closest = @closest_at(1)
+  for distance in 2..reach + 1 {
+    invariant closest >= 1
+    invariant every done in 1..distance {
+      every item in 0..@period() { gap(@shifts, item, done) >= closest }
+    }
+
+    invariant any done in 1..distance {
+      any item in 0..@period() { gap(@shifts, item, done) == closest }
+    }
+
+    if closest == 1 {
+      prove every further in 1..=reach {
+        every item in 0..@period() { gap(@shifts, item, further) >= 1 }
+      } by {
+        stays_apart(@shifts, item, item + further)
+      }
+
+      return 1
+    }
+
+    closest = min(closest, @closest_at(distance))
+  }
+
+  closest
+}
+
+// Returns the closest that two items end up if they start exactly this far apart.
+fn Pattern.closest_at(self, distance: Reach) -> Int {
+  claim result >= 1
+  claim every item in 0..@period() { gap(@shifts, item, distance) >= result }
+  claim any item in 0..@period() { gap(@shifts, item, distance) == result }
+
+  var closest = Int.max_value()
+  var other = distance % @period()  // This steps round the cycle, to save a division for each item.
+  for item, shift in @shifts {
+    invariant other == phase_of(item + distance, @period()) and closest >= 1
+    invariant every done in 0..item { gap(@shifts, done, distance) >= closest }
+    invariant if item == 0 {
+      closest == Int.max_value()
+    } else {
+      any done in 0..item { gap(@shifts, done, distance) == closest }
+    }
+
+    apart = (distance + @shifts[other] - shift).abs()
+    prove apart == gap(@shifts, item, distance) by { phase_is_unique(item, @period(), 0, item) }
+    proof stays_apart(@shifts, item, item + distance)
+    proof next_phase(item + distance, @period())
+    closest = min(closest, apart)
+    other = if other + 1 == @period() { 0 } else { other + 1 }
+  }
+
+  closest
+}
+
+// No neighbors anywhere in the stream end up closer than the reported spread.
+pub proof fn spread_holds_everywhere(pattern: Pattern, reach: Reach, position: Int, distance: Int) {
+  require 1 <= distance <= reach
+  claim gap(pattern.shifts, position, distance) >= pattern.spread(reach)
+
+  phase = phase_of(position, pattern.period())
+  phase_is_unique(phase, pattern.period(), 0, phase)
+  same_phase_after_adding(position, phase, distance, pattern.period())
+  prove gap(pattern.shifts, position, distance) == gap(pattern.shifts, phase, distance)
+}

@@ -1,0 +1,30 @@
+import ./plain { Moves }
+
+type SmallReach = Int where 1 <= it <= 15
+
+test "delays and reversals leave neighbors together" {
+  expect from_shifts(each([0], [9], [3, 1, -1, -3])).spread() == 1
+}
+
+test "the spread counts neighbors on either side of a cycle's end" {
+  // Items 0, 1, 2 and 3 go to 0, 4, 2 and 3.
+  expect from_shifts([0, 3, 0]).spread() == 1
+}
+
+test "a longer reach counts more items as neighbors" {
+  pattern = from_shifts([0, 6, 12])
+  expect [1, 2, 3].map(reach => pattern.spread(reach)) == [7, 4, 3]
+}
+
+test "the search stops once neighbors touch" {
+  expect from_shifts([0, 6, 12]).spread(max_shift) == 1
+}
+
+test "the spread of the widest shifts doesn't overflow" {
+  expect from_shifts([max_shift, -max_shift]).spread() == 2 * max_shift - 1
+}
+
+test "the spread is the least that a search finds" (moves: Moves, reach: SmallReach) {
+  shifts = plain.shifts_of(moves)
+  expect from_shifts(shifts).spread(reach) == plain.spread(shifts, reach)
+}
