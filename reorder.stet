@@ -6,8 +6,8 @@
 
 pub module
 
-part period, algebra, timing, spread
-part proofs/cycles, proofs/period, proofs/algebra, proofs/storage
+part period, blocks, algebra, timing, spread
+part proofs/cycles, proofs/period, proofs/blocks, proofs/algebra, proofs/storage
 
 must only panic explicitly
 

@@ -1,0 +1,58 @@
+type Side = Int where 1 <= it <= 8
+
+test "a block repeats from the start of each block" {
+  pattern = block([2, 0, 1])
+  expect [-1, 0, 1, 2, 3, 4, 5].map(at => pattern.destination(at)) == [-2, 2, 0, 1, 5, 3, 4]
+}
+
+test "items may cross a block's boundaries" { expect block([-1, 1, 3]).shifts == [-1, 0, 1] }
+
+test "a block is refused if it collides with itself or with another block" {
+  expect block([1, 0, 1]) fails :collision(Collision { first: 0, second: 2, destination: 1 })
+  expect block([0, 1, 3]) fails :collision(Collision { first: 2, second: 3, destination: 3 })
+}
+
+test "a transpose writes by rows and reads by columns" (rows: Side, columns: Side) {
+  pattern = transpose(rows, columns)
+  var position = 0
+  for start in [0, rows * columns] {
+    for column in 0..columns {
+      for row in 0..rows {
+        expect pattern.destination(start + row * columns + column) == position
+        position += 1
+      }
+    }
+  }
+
+  expect pattern.inverse() == transpose(columns, rows)
+  expect pattern.delay() == (rows - 1) * (columns - 1)
+  expect pattern.storage() == (rows - 1) * (columns - 1)
+}
+
+test "a single row or column moves nothing" {
+  expect transpose(1, 7) == identity() and transpose(7, 1) == identity()
+}
+
+test "delay lines hold items for whole turns" {
+  expect delay_lines([0, 2, 1]).shifts == [0, 6, 3]
+  expect delay_lines([0, 2, 1]).storage() == 3
+  expect delay_lines([0, -2, -1]) == delay_lines([0, 2, 1]).inverse()
+  expect delay_lines([4, 4]) == delay_lines([8])
+}
+
+test "the DVB interleaver has its well-known latency and memory" {
+  interleaver = convolutional(12, 17)
+  expect interleaver.period() == 12 and interleaver.delay() == 0
+  expect interleaver.storage() == 1122 and interleaver.inverse().storage() == 1122
+  expect interleaver.then(interleaver.inverse().runnable()) == from_shifts([2244])
+  expect interleaver.spread() == 205
+}
+
+test "the builders refuse empty cycles, and shifts that are too large" {
+  expect block([]) fails :empty
+  expect delay_lines([]) fails :empty
+  expect block([0, each(Int.min_value(), Int.max_value())]) fails :shift_too_large(1)
+  expect delay_lines([0, each(max_shift, Int.max_value())]) fails :shift_too_large(1)
+  expect convolutional(2, max_shift) fails :shift_too_large(1)
+  expect convolutional(3, Int.max_value()) fails :shift_too_large(2)
+}
