@@ -6,7 +6,7 @@
 
 pub module
 
-part period, blocks, algebra, timing, spread
+part period, blocks, algebra, timing, spread, reorderer
 part proofs/cycles, proofs/period, proofs/blocks, proofs/algebra, proofs/storage
 
 must only panic explicitly
