@@ -1,0 +1,62 @@
+// Runs patterns of real and very large sizes through each operation, and prints how long each took.
+
+import reorder { Pattern, Reorderer }
+
+fn check(is_right: Bool, what: Str) {
+  if not is_right { panic("wrong answer: {what}") }
+}
+
+fn timed(name: Str, work: fn() fails reorder.Problem) {
+  start = Clock.monotonic()
+  work()
+  Console.print("{name}: {(Clock.monotonic() - start).ms()} ms")
+}
+
+fn round_trip(pattern: Pattern, ticks: Int) {
+  var sender = Reorderer<Int>.new(pattern), receiver = Reorderer<Int>.undoing(pattern), next = 0
+  for tick in 0..ticks {
+    if receiver.step(sender.step(tick)) is some(item) {
+      check(item == next, "the order of a round trip")
+      next += 1
+    }
+  }
+
+  check(next == ticks - pattern.runnable().inverse().delay(), "the latency of a round trip")
+}
+
+fn rotation(size: Int) -> Pattern {
+  reorder.block(List.filled_by(size, item => (item + 1) % size))
+}
+
+fn main() {
+  timed("a block of 9 million items", () => {
+    pattern = reorder.transpose(3000, 3000)
+    check(pattern.period() == 9_000_000, "period")
+    check(pattern.delay() == 2999 * 2999 and pattern.storage() == 2999 * 2999, "delay and storage")
+    check(pattern.spread(10) == 1, "spread")
+    check(pattern.then(pattern.inverse()) == reorder.identity(), "inverse")
+  })
+
+  timed("composing periods 3001 and 3011", () => {
+    check(rotation(3001).then(rotation(3011)).period() == 3001 * 3011, "period")
+  })
+
+  // This size has 448 divisors, and each of them holds until the last two items.
+  timed("the period of a cycle that nearly repeats", () => {
+    var shifts = List.filled(8_648_640 - 2, 0)
+    shifts.extend([1, -1])
+    check(reorder.from_shifts(shifts).period() == shifts.size, "period")
+  })
+
+  timed("the spread of 1000 delay lines, with a reach of 999", () => {
+    check(reorder.convolutional(1000, 1000).spread(999) == 999_001, "spread")
+  })
+
+  timed("20 million items through DVB's interleaver and back", () => {
+    round_trip(reorder.convolutional(12, 17), 20_000_000)
+  })
+
+  timed("20 million items through a block of a million and back", () => {
+    round_trip(reorder.transpose(1000, 1000), 20_000_000)
+  })
+}
