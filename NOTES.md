@@ -20,3 +20,12 @@
 5. The reported period is the shortest, and finding it changes no item's move.
 6. The reported storage is enough to run the pattern without losing an item, and no less would do.
 7. No two neighbors end up closer than the reported spread, and some two end up that close.
+
+## Other rules
+- A collision is reported with two positions that are 0 or more, the earlier first. The second may
+  be in a later cycle than the first. If there are several collisions, only one is reported.
+- A shift that's too large is reported before any collision.
+- `max_period` limits the least common multiple of the two periods, even if the result's shortest
+  period would be less.
+- A delay line of negative length moves its lane earlier.
+- A `Reorderer` starts at position 0, and treats all the positions before that as gaps.

@@ -1,2 +1,77 @@
 # reorder
-Endless reorderings that repeat every so many items, as values that compose, invert and report the delay and storage they need.
+Endless reorderings that repeat every so many items, such as interleavers, lane stripers and juggling patterns, as values that compose, invert and report the delay and storage they need.
+
+A pattern is a cycle of shifts. It moves the item at position `i` to `i + shifts[i mod period]`, so items may cross block boundaries. Patterns that move every item alike are `==`, however they were made.
+
+## Using it
+Add this folder to your program with `stet add DIR streams/reorder`.
+
+```stet
+import streams/reorder { Reorderer }
+
+fn main() {
+  // Three delay lines, and then a block of 2 rows and 2 columns.
+  pattern = reorder.convolutional(3, 2).then(reorder.transpose(2, 2))
+  Console.print("period {pattern.period()}, delay {pattern.delay()}")       // period 12, delay 1
+  Console.print("storage {pattern.storage()}, spread {pattern.spread()}")   // storage 7, spread 6
+  Console.print("{pattern.then(pattern.inverse()) == reorder.identity()}")  // true
+
+  // Interleave a stream and restore it. On each tick, one item or gap goes in and one comes out.
+  var sender = Reorderer<Char>.new(pattern), receiver = Reorderer<Char>.undoing(pattern)
+  var letters = Deque.of("interleaved".char_list()), received = ""
+  while not (letters.is_empty() and sender.is_empty() and receiver.is_empty()) {
+    sent = sender.step(letters.pop_front())
+    if receiver.step(sent) is some(letter) { received.push_char(letter) }
+  }
+
+  Console.print(received)  // interleaved
+
+  _ = reorder.from_shifts([5, 4, 3]) catch problem {
+    Console.print("{problem}")  // items 0 and 1 would both go to position 5
+  }
+}
+```
+
+demo/main.stet sends a message through several interleavers, and shows how each scatters a burst of errors. Build it with `stet build demo/main.stet -o tmp/demo`, and run `tmp/demo`.
+
+| To make a pattern | |
+|-|-|
+| `from_shifts(shifts)` | Item `i` of each cycle moves by `shifts[i]`. A juggler's siteswap is such a list. |
+| `block(destinations)` | Item `i` of each block goes to `destinations[i]`, which may be outside the block. |
+| `transpose(rows, columns)` | Writes each block by rows and reads it by columns, which stripes it across `columns` lanes. |
+| `delay_lines(lengths)` | Deals items to lanes in turn, and holds those of lane `i` for `lengths[i]` turns. |
+| `convolutional(lanes, step)` | Delay lines of lengths 0, `step`, 2 × `step` and so on. |
+| `identity()` | Moves nothing. |
+| `a.then(b)` | Moves each item by `a` and then by `b`. |
+| `a.inverse()` | Puts each item back. |
+| `a.runnable()` | Is `a` with its delay added to every shift. |
+
+| To ask a pattern | |
+|-|-|
+| `destination(position)` | Where an item goes. Positions may be negative. |
+| `period()`, `shifts` | The length of its shortest cycle, and that cycle. |
+| `delay()` | The least delay, 0 or more, under which no item leaves before it arrives. |
+| `storage()` | How many items are waiting between two ticks, under that delay. |
+| `spread(reach)` | The closest that two items end up if they start at most `reach` apart, which is 1 by default. |
+
+A `Reorderer` runs a pattern in `storage()` slots, and takes constant time for each item. To restore its output, use `Reorderer.undoing(pattern)`. Running the plain inverse may not do, since the sender's delay puts the stream out of step with the cycle.
+
+## Sizes
+A shift can be up to ±2^60, and a larger one is refused with a `Problem`. A position can be up to ±2^62, and a number of rows, columns or lanes, or a reach, is at least 1. Passing one that's out of range panics, so test outside input with `Position.of`, `Count.of` or `Reach.of`.
+
+A pattern takes 8 bytes for each item of its period, and calls take time roughly in proportion to that, times the reach for `spread`. `then` works through the least common multiple of the two periods, which can be as large as their product. Nothing limits memory unless you do: call `a.then(b, max_period: n)` to have a longer cycle refused, and look at `storage()` before you make a `Reorderer`.
+
+## What's proved
+- No pattern sends two items to the same position, however it was made.
+- `from_shifts` moves every item by the amount that was given. It refuses a cycle only if it's empty, has too large a shift or collides, and the pair that it reports does collide.
+- A pattern followed by its inverse leaves every position unchanged, and so does the other order. `a.then(a.inverse())` is never refused, and is the identity.
+- `a.then(b)` moves every item as `a` and then `b` would. It's refused only for too large a shift, or for `max_period`.
+- The period is the shortest, and patterns that move every item alike are equal.
+- Under the reported delay no item leaves before it arrives, and under any smaller one that's 0 or more, some item would. `runnable` adds just that delay.
+- At every tick of an endless stream, exactly `storage()` items are waiting.
+- No two neighbors end up closer than the reported spread, and some two end up that close.
+
+## What's only tested
+- That `block`, `transpose`, `delay_lines` and `convolutional` make the moves described above, and refuse only what they should.
+- That a `Reorderer` gives out each item when it's due, from exactly `storage()` slots, and that `undoing` restores the stream. The tests compare it with a plain model. Its slot numbers are checked at run time.
+- Speed. test/large.stet runs periods of 9 million items, and streams of 20 million.
