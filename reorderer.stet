@@ -18,6 +18,8 @@ pub type Reorderer<T: Owned> { slots: List<T?>, rotations: List<Rotation>, phase
 // Makes a reorderer that gives out the item of tick `i` at tick `destination(i) + delay()`. The
 // first tick is 0. This allocates all `pattern.storage()` slots at once.
 pub fn Reorderer.new(pattern: Pattern) -> Reorderer<T> {
+  claim terminates
+
   period = pattern.period()
   delay = pattern.delay()
   var slots = List<T?>(), rotations = List.filled(period, Rotation { start: 0, end: 0, above: 0 })
