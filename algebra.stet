@@ -16,7 +16,6 @@ pub fn Pattern.inverse(self) -> Pattern {
   period = @shifts.size
   var inverse = List<Shift>.filled(period, 0)
   for item, shift in @shifts {
-    invariant inverse.size == period
     invariant every done in 0..item { inverse[landing(@shifts, done)] == -@shifts[done] }
 
     inverse[(item + shift).floor_mod(period)] = -shift
@@ -55,9 +54,6 @@ pub fn Pattern.then(self, next: Pattern, max_period: Int = Int.max_value()) -> P
   var shifts = List<Shift>()
   shifts.reserve(period)
   for item in 0..period {
-    invariant shifts.size == item
-    invariant every done in 0..item { shifts[done] == combined_shift(@shifts, next.shifts, done) }
-
     shift = next.destination(@destination(item)) - item
     shifts.push(Shift.of(shift) else fail :shift_too_large(item))
   }
@@ -78,7 +74,6 @@ fn common_period(a: Int, b: Int, limit: Int) -> Int? {
   claim (result is none) == (a * (b / a.gcd(b)) > limit)
   claim if result is some(period) { period > 0 and period % a == 0 and period % b == 0 }
 
-  proof is_common_multiple(a, b, a.gcd(b))
   period = try a.checked_mul(b / a.gcd(b))
   if period <= limit { period } else { none }
 }

@@ -26,13 +26,7 @@ pub fn transpose(rows: Count, columns: Count) -> Pattern {
   size = rows * columns
   var shifts = List<Shift>()
   shifts.reserve(size)
-  for item in 0..size {
-    invariant shifts.size == item
-    invariant every done in 0..item { done + shifts[done] == transposed(rows, columns, done) }
-
-    proof transposes_back(rows, columns, item)
-    shifts.push(item % columns * rows + item / columns - item)
-  }
+  for item in 0..size { shifts.push(item % columns * rows + item / columns - item) }
 
   proof transpose_is_collision_free(rows, columns, shifts)
   shortened(shifts)

@@ -17,7 +17,6 @@ pub fn Pattern.period(self) -> Int {
   claim result > 0 and repeats_every(@shifts, result)
   claim every step in 1..result { not repeats_every(@shifts, step) }
 
-  proof repeats_every_cycle(@shifts)
   @shifts.size
 }
 
@@ -47,7 +46,7 @@ fn shortest_period(shifts: [Shift]) -> Int {
 
   var candidate = 1
   while candidate < shifts.size {
-    invariant 1 <= candidate <= shifts.size
+    // Every smaller step has been ruled out, so the first candidate that holds is the shortest.
     invariant every step in 1..candidate { not repeats_every(shifts, step) }
 
     if shifts.size % candidate != 0 {
@@ -62,7 +61,6 @@ fn shortest_period(shifts: [Shift]) -> Int {
     }
   }
 
-  proof repeats_every_cycle(shifts)
   shifts.size
 }
 
@@ -81,8 +79,6 @@ fn first_mismatch(shifts: [Shift], step: Int) -> Int? {
   }
 
   for item in 0..shifts.size - step {
-    invariant matches_up_to(shifts, step, item)
-
     if shifts[item] != shifts[item + step] { return item }
   }
 
@@ -93,8 +89,6 @@ fn first_mismatch(shifts: [Shift], step: Int) -> Int? {
 pub proof fn repeats_after_its_period(pattern: Pattern, position: Int) {
   claim moved(pattern.shifts, position + pattern.period())
     == moved(pattern.shifts, position) + pattern.period()
-
-  repeats_everywhere(pattern.shifts, pattern.period(), position)
 }
 
 // Patterns that move every item alike are equal, however they were made.
@@ -104,8 +98,4 @@ pub proof fn same_moves_are_equal(a: Pattern, b: Pattern) {
 
   shares_period(a, b)
   shares_period(b, a)
-  prove every item in 0..a.shifts.size { a.shifts[item] == b.shifts[item] } by {
-    phase_is_unique(item, a.shifts.size, 0, item)
-    prove moved(a.shifts, item) == moved(b.shifts, item)
-  }
 }

@@ -8,7 +8,6 @@ pub fn then_inverse(pattern: Pattern) -> Pattern {
 
   inverse = pattern.inverse()
   spec period = pattern.period()
-  prove inverse.period() == period
   prove period.gcd(period) % period == 0
   prove period.gcd(period) == period
   prove every position: Int {

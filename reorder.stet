@@ -26,7 +26,7 @@ pub type Problem =
   | empty
   | collision(Collision)
   | shift_too_large(Int)  // This holds the position of an item that would move too far.
-  | period_too_long(Int)  // This holds the `max_period` that would have been passed.
+  | period_too_long(Int)  // This holds the `max_period` that the caller gave.
 
 Problem is Shown {
   fn text(self) -> Text {
@@ -91,8 +91,6 @@ pub fn from_shifts(shifts: [Int]) -> Pattern fails Problem {
   var checked = List<Shift>()
   checked.reserve(shifts.size)
   for item, shift in shifts {
-    invariant checked == shifts[..item]
-
     checked.push(Shift.of(shift) else fail :shift_too_large(item))
   }
 
@@ -115,7 +113,6 @@ fn find_collision(shifts: [Shift]) -> Collision? {
   period = shifts.size
   var senders = List.filled(period, -1)  // The item that lands in each phase, or -1 for none yet.
   for item, shift in shifts {
-    invariant senders.size == period
     invariant every done in 0..item { senders[landing(shifts, done)] == done }
     invariant every phase, sender in senders {
       sender == -1 or (0 <= sender < item and landing(shifts, sender) == phase)

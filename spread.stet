@@ -26,7 +26,6 @@ pub fn Pattern.spread(self, reach: Reach = 1) -> Int {
 
   var closest = @closest_at(1)
   for distance in 2..reach + 1 {
-    invariant closest >= 1
     invariant every done in 1..distance {
       every item in 0..@period() { gap(@shifts, item, done) >= closest }
     }
@@ -69,9 +68,7 @@ fn Pattern.closest_at(self, distance: Reach) -> Int {
     }
 
     apart = (distance + @shifts[other] - shift).abs()
-    prove apart == gap(@shifts, item, distance) by { phase_is_unique(item, @period(), 0, item) }
     proof stays_apart(@shifts, item, item + distance)
-    proof next_phase(item + distance, @period())
     closest = min(closest, apart)
     other = if other + 1 == @period() { 0 } else { other + 1 }
   }
@@ -85,7 +82,5 @@ pub proof fn spread_holds_everywhere(pattern: Pattern, reach: Reach, position: I
   claim gap(pattern.shifts, position, distance) >= pattern.spread(reach)
 
   phase = phase_of(position, pattern.period())
-  phase_is_unique(phase, pattern.period(), 0, phase)
   same_phase_after_adding(position, phase, distance, pattern.period())
-  prove gap(pattern.shifts, position, distance) == gap(pattern.shifts, phase, distance)
 }

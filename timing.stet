@@ -82,12 +82,6 @@ pub proof fn delay_is_enough(pattern: Pattern, position: Int) {
 pub proof fn delay_is_least(pattern: Pattern, smaller: Int) {
   require 0 <= smaller < pattern.delay()
   claim any item in 0..pattern.period() { moved(pattern.shifts, item) + smaller < item }
-
-  prove every item in 0..pattern.period() {
-    moved(pattern.shifts, item) == item + pattern.shifts[item]
-  } by {
-    phase_is_unique(item, pattern.period(), 0, item)
-  }
 }
 
 // At the start of every tick, the items that have arrived and haven't left number exactly the

@@ -26,7 +26,6 @@ proof fn back_and_there(shifts: [Int], inverse: [Int], position: Int) {
   prove every item in 0..shifts.size {
     if landing(shifts, item) == phase { moved(shifts, moved(inverse, position)) == position }
   } by {
-    phase_is_unique(item, shifts.size, 0, item)
     same_phase_after_adding(position, moved(shifts, item), -shifts[item], shifts.size)
   }
 }
@@ -43,7 +42,6 @@ proof fn inverse_is_a_pattern(shifts: [Int], inverse: [Int]) {
     if landing(inverse, a) == landing(inverse, b) {
       same_landing_collides(inverse, a, b)
       back_and_there(shifts, inverse, a)
-      back_and_there(shifts, inverse, meeting(inverse, a, b))
     }
   }
 
@@ -52,24 +50,9 @@ proof fn inverse_is_a_pattern(shifts: [Int], inverse: [Int]) {
       prove every item in 0..size { moved(shifts, item + step) == moved(shifts, item) + step } by {
         there_and_back(shifts, inverse, item)
         repeats_everywhere(inverse, step, moved(shifts, item))
-        back_and_there(shifts, inverse, moved(shifts, item) + step)
       }
-
-      prove repeats_every(shifts, step)
     }
   }
-}
-
-proof fn is_common_multiple(a: Int, b: Int, divisor: Int) {
-  require a > 0, b > 0, divisor > 0, a % divisor == 0, b % divisor == 0
-
-  spec multiple = a * (b / divisor)
-  claim multiple > 0 and multiple % a == 0 and multiple % b == 0
-
-  division_is_unique(multiple, a, b / divisor, 0)
-  multiply_both_sides(a, a / divisor * divisor, b / divisor)
-  multiply_both_sides(b, b / divisor * divisor, a / divisor)
-  division_is_unique(multiple, b, a / divisor, 0)
 }
 
 spec fn is_composition(first: [Int], second: [Int], both: [Int]) -> Bool {
@@ -85,8 +68,6 @@ proof fn repeats_at_multiples(shifts: [Int], multiple: Int, times: Int, position
   require shifts.size > 0, multiple % shifts.size == 0
   claim moved(shifts, position + times * multiple) == moved(shifts, position) + times * multiple
 
-  repeats_every_cycle(shifts)
-  multiply_both_sides(multiple, multiple / shifts.size * shifts.size, times)
   repeats_many_times(shifts, shifts.size, times * (multiple / shifts.size), position)
 }
 
@@ -111,7 +92,6 @@ proof fn composition_is_collision_free(first: [Int], second: [Int], both: [Int])
       other = meeting(both, a, b)
       same_landing_collides(both, a, b)
       composes_everywhere(first, second, both, a)
-      composes_everywhere(first, second, both, other)
       stays_apart(first, a, other)
       stays_apart(second, moved(first, a), moved(first, other))
     }

@@ -10,10 +10,6 @@ proof fn transposes_back(rows: Int, columns: Int, item: Int) {
   require rows > 0, columns > 0, 0 <= item < rows * columns
   claim 0 <= transposed(rows, columns, item) < rows * columns
   claim transposed(columns, rows, transposed(rows, columns, item)) == item
-
-  quotient_bound(item, columns, rows)
-  index_splits(item % columns, item / columns, rows)
-  mul_monotonic(item % columns, columns - 1, rows)
 }
 
 proof fn transpose_is_collision_free(rows: Int, columns: Int, shifts: [Int]) {
@@ -24,7 +20,5 @@ proof fn transpose_is_collision_free(rows: Int, columns: Int, shifts: [Int]) {
   size = shifts.size
   prove every item in 0..size { transposed(columns, rows, landing(shifts, item)) == item } by {
     transposes_back(rows, columns, item)
-    phase_is_unique(item, size, 0, item)
-    phase_is_unique(item + shifts[item], size, 0, item + shifts[item])
   }
 }

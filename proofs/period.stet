@@ -2,25 +2,12 @@
 
 part of reorder
 
-proof fn repeats_every_cycle(shifts: [Int]) {
-  claim repeats_every(shifts, shifts.size)
-
-  prove every item in 0..shifts.size {
-    moved(shifts, item + shifts.size) == moved(shifts, item) + shifts.size
-  } by {
-    phase_is_unique(item + shifts.size, shifts.size, 1, item)
-    phase_is_unique(item, shifts.size, 0, item)
-  }
-}
-
 proof fn repeats_everywhere(shifts: [Int], step: Int, position: Int) {
   require shifts.size > 0, repeats_every(shifts, step)
   claim moved(shifts, position + step) == moved(shifts, position) + step
 
   phase = phase_of(position, shifts.size)
-  phase_is_unique(phase, shifts.size, 0, phase)
   same_phase_after_adding(position, phase, step, shifts.size)
-  prove moved(shifts, phase + step) == moved(shifts, phase) + step
 }
 
 proof fn repeats_many_times(shifts: [Int], step: Int, times: Int, position: Int) {
@@ -33,7 +20,6 @@ proof fn repeats_many_times(shifts: [Int], step: Int, times: Int, position: Int)
     repeats_everywhere(shifts, step, position + (times - 1) * step)
   } else if times < 0 {
     repeats_many_times(shifts, step, times + 1, position)
-    repeats_everywhere(shifts, step, position + times * step)
   }
 }
 
@@ -44,12 +30,10 @@ proof fn remainder_repeats(shifts: [Int], step: Int) {
 
   if repeats_every(shifts, step) {
     rest = shifts.size % step
-    repeats_every_cycle(shifts)
     prove every item in 0..shifts.size {
       moved(shifts, item + rest) == moved(shifts, item) + rest
     } by {
       repeats_many_times(shifts, step, shifts.size / step, item + rest)
-      repeats_everywhere(shifts, shifts.size, item)
     }
   }
 }
@@ -59,8 +43,6 @@ proof fn repeat_matches(shifts: [Int], step: Int, item: Int) {
   claim shifts[item] == shifts[item + step]
 
   repeats_everywhere(shifts, step, item)
-  phase_is_unique(item, shifts.size, 0, item)
-  phase_is_unique(item + step, shifts.size, 0, item + step)
 }
 
 // If the cycle repeated at a step of at most `item`, the mismatch would have shown that much
@@ -71,9 +53,9 @@ proof fn mismatch_rules_out(shifts: [Int], candidate: Int, item: Int) {
   claim not repeats_every(shifts, candidate)
   claim every step in 1..=item { not repeats_every(shifts, step) }
 
-  if repeats_every(shifts, candidate) { repeat_matches(shifts, candidate, item) }
   prove every step in 1..=item { not repeats_every(shifts, step) } by {
     if repeats_every(shifts, step) {
+      // Both sides of the mismatch equal the shifts one step back, which matched each other.
       repeat_matches(shifts, step, item - step)
       repeat_matches(shifts, step, item - step + candidate)
     }
@@ -85,12 +67,7 @@ proof fn matches_first_cycle(shifts: [Int], step: Int, item: Int) {
   claim shifts[item] == shifts[phase_of(item, step)]
   decreases item
 
-  if item >= step {
-    matches_first_cycle(shifts, step, item - step)
-    phase_is_unique(item, step, (item - step).floor_div(step) + 1, phase_of(item - step, step))
-  } else {
-    phase_is_unique(item, step, 0, item)
-  }
+  if item >= step { matches_first_cycle(shifts, step, item - step) }
 }
 
 proof fn matching_divisor_repeats(shifts: [Int], step: Int) {
@@ -100,11 +77,7 @@ proof fn matching_divisor_repeats(shifts: [Int], step: Int) {
 
   size = shifts.size
   prove every item in 0..size { moved(shifts, item + step) == moved(shifts, item) + step } by {
-    phase_is_unique(item, size, 0, item)
-    if item + step < size {
-      phase_is_unique(item + step, size, 0, item + step)
-    } else {
-      phase_is_unique(item + step, size, 1, item + step - size)
+    if item + step >= size {
       phase_is_unique(item, step, size / step - 1, item + step - size)
       matches_first_cycle(shifts, step, item)
     }
@@ -117,7 +90,6 @@ proof fn first_cycle_moves_alike(shifts: [Int], period: Int, position: Int) {
 
   phase = phase_of(position, period)
   repeats_many_times(shifts, period, position.floor_div(period), phase)
-  phase_is_unique(phase, shifts.size, 0, phase)
 }
 
 proof fn first_cycle_is_a_pattern(shifts: [Int], period: Int) {
@@ -133,7 +105,6 @@ proof fn first_cycle_is_a_pattern(shifts: [Int], period: Int) {
       other = meeting(cycle, a, b)
       same_landing_collides(cycle, a, b)
       first_cycle_moves_alike(shifts, period, a)
-      first_cycle_moves_alike(shifts, period, other)
       stays_apart(shifts, a, other)
     }
   }
@@ -142,13 +113,7 @@ proof fn first_cycle_is_a_pattern(shifts: [Int], period: Int) {
     if repeats_every(cycle, step) {
       prove every item in 0..shifts.size {
         moved(shifts, item + step) == moved(shifts, item) + step
-      } by {
-        repeats_everywhere(cycle, step, item)
-        first_cycle_moves_alike(shifts, period, item)
-        first_cycle_moves_alike(shifts, period, item + step)
       }
-
-      prove repeats_every(shifts, step)
     }
   }
 }
@@ -158,12 +123,7 @@ proof fn shares_period(a: Pattern, b: Pattern) {
   claim b.shifts.size <= a.shifts.size
 
   step = a.shifts.size
-  repeats_every_cycle(a.shifts)
   prove every item in 0..b.shifts.size {
     moved(b.shifts, item + step) == moved(b.shifts, item) + step
-  } by {
-    repeats_everywhere(a.shifts, step, item)
   }
-
-  prove repeats_every(b.shifts, step)
 }

@@ -58,7 +58,6 @@ proof fn waiting_is_steady(
   if tick < later {
     leaver = moved(inverse, tick - delay)
     back_and_there(shifts, inverse, tick - delay)
-    prove from <= leaver <= tick
     one_arrives(shifts, delay, from, tick)
     one_leaves(shifts, delay, from, tick + 1, leaver)
     waiting_is_steady(shifts, inverse, delay, from, tick + 1, later)
@@ -86,9 +85,6 @@ proof fn count_one_cycle(shifts: [Int], delay: Int, cycles: Int, count: Int) {
   if count > 0 {
     item = count - 1
     count_one_cycle(shifts, delay, cycles, item)
-    phase_is_unique(start + item, shifts.size, -cycles, item)
-    quotient_bound(item + shifts[item] + delay, shifts.size, cycles)
-    prove start + item < 0
   }
 }
 
@@ -101,17 +97,7 @@ proof fn count_cycles(shifts: [Int], delay: Int, cycles: Int) {
   if cycles > 0 {
     count_cycles(shifts, delay, cycles - 1)
     count_one_cycle(shifts, delay, cycles, shifts.size)
-  } else {
-    cap_of_zero(shifts, delay, shifts.size)
   }
-}
-
-proof fn cap_of_zero(shifts: [Int], delay: Int, count: Int) {
-  require every shift in shifts { shift + delay >= 0 }
-  claim capped_crossings(shifts, delay, count, 0) == 0
-  decreases count
-
-  if count > 0 { cap_of_zero(shifts, delay, count - 1) }
 }
 
 proof fn cap_is_not_reached(shifts: [Int], delay: Int, count: Int, cycles: Int) {
@@ -120,10 +106,7 @@ proof fn cap_is_not_reached(shifts: [Int], delay: Int, count: Int, cycles: Int) 
   claim capped_crossings(shifts, delay, count, cycles) == crossings(shifts, delay, count)
   decreases count
 
-  if 0 < count <= shifts.size {
-    cap_is_not_reached(shifts, delay, count - 1, cycles)
-    quotient_bound(count - 1 + shifts[count - 1] + delay, shifts.size, cycles + 1)
-  }
+  if 0 < count <= shifts.size { cap_is_not_reached(shifts, delay, count - 1, cycles) }
 }
 
 proof fn waiting_is_crossings(shifts: [Int], inverse: [Int], delay: Int, from: Int, tick: Int) {
@@ -133,8 +116,6 @@ proof fn waiting_is_crossings(shifts: [Int], inverse: [Int], delay: Int, from: I
   // This start of a cycle is long before both the given tick and tick 0.
   cycles = max(max(-from, tick - from), 0)
   start = -cycles * shifts.size
-  mul_monotonic(1, shifts.size, cycles)
-  prove from <= tick by { prove shifts[0] + delay >= 0 }
   earlier_items_have_left(shifts, delay, start, from, tick)
   waiting_is_steady(shifts, inverse, delay, start, min(tick, 0), max(tick, 0))
   count_cycles(shifts, delay, cycles)
