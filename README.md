@@ -74,4 +74,5 @@ A pattern takes 8 bytes for each item of its period, and calls take time roughly
 ## What's only tested
 - That `block`, `transpose`, `delay_lines` and `convolutional` make the moves described above, and refuse only what they should.
 - That a `Reorderer` gives out each item when it's due, from exactly `storage()` slots, and that `undoing` restores the stream. The tests compare it with a plain model. Its slot numbers are checked at run time.
+- The example above. test/readme.sh runs it in a new project, and compares what it prints with its comments.
 - Speed. test/large.stet runs periods of 9 million items, and streams of 20 million.

@@ -1,0 +1,19 @@
+#!/bin/sh
+# Runs README.md's example as a user would, in a new project that adds this package. The example
+# has to print what the comments beside its `Console.print` calls say.
+set -eu
+
+package=$(pwd)
+work=$(mktemp -d)
+trap 'rm -rf "$work"' EXIT
+cd "$work"
+
+stet new user tool empty
+cd user
+stet add "$package" streams/reorder
+sed -n '/^```stet$/,/^```$/p' "$package/README.md" | sed '/^```/d' > src/main.stet
+sed -n 's|.*Console\.print(.*) *// ||p' src/main.stet > ../expected
+test -s ../expected
+
+stet run src/main.stet > ../printed
+diff ../expected ../printed
