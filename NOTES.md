@@ -25,7 +25,8 @@
 - A collision is reported with two positions that are 0 or more, the earlier first. The second may
   be in a later cycle than the first. If there are several collisions, only one is reported.
 - A shift that's too large is reported before any collision.
-- `max_period` limits the least common multiple of the two periods, even if the result's shortest
-  period would be less.
+- `max_period` limits the least common multiple of the two periods in `then`, and rows times columns
+  in `transpose`, even if the result's shortest period would be less. For `transpose`, a limit over
+  2^60 counts as 2^60.
 - A delay line of negative length moves its lane earlier.
 - A `Reorderer` starts at position 0, and treats all the positions before that as gaps.

@@ -20,9 +20,18 @@ pub fn block(destinations: [Int]) -> Pattern fails Problem {
 
 // Makes a block interleaver, which writes each block into a table by rows and reads it by columns.
 // It also stripes a stream across `columns` lanes, with `rows` items of each lane together.
-pub fn transpose(rows: Count, columns: Count) -> Pattern {
-  require rows <= max_shift / columns
+//
+// A block of more than `max_period` items is refused. The default is also the highest limit, and
+// keeps every shift in range. Pass a lower one to refuse a block that you have no memory for.
+pub fn transpose(rows: Count, columns: Count, max_period: Int = max_shift) -> Pattern
+    fails Problem {
+  claim fails == (rows * columns > min(max_period, max_shift))
+  claim if fails {
+    fails Problem.period_too_long(limit) and limit == min(max_period, max_shift)
+  }
 
+  limit = min(max_period, max_shift)
+  if rows > limit / columns { fail :period_too_long(limit) }
   size = rows * columns
   var shifts = List<Shift>()
   shifts.reserve(size)

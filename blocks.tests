@@ -33,6 +33,19 @@ test "a single row or column moves nothing" {
   expect transpose(1, 7) == identity() and transpose(7, 1) == identity()
 }
 
+test "a transpose is refused if its block is over the caller's limit" {
+  expect transpose(3, 4, max_period: 12).period() == 12
+  expect transpose(3, 4, max_period: 11) fails :period_too_long(11)
+  expect transpose(1, 1, max_period: 0) fails :period_too_long(0)
+  expect transpose(1, 1, max_period: Int.min_value()) fails :period_too_long(Int.min_value())
+}
+
+test "a transpose of two valid counts is refused if its block is over 2^60 items" {
+  expect transpose(1073741824, 1073741825) fails :period_too_long(max_shift)
+  expect transpose(max_shift, max_shift) fails :period_too_long(max_shift)
+  expect transpose(max_shift, 2, max_period: Int.max_value()) fails :period_too_long(max_shift)
+}
+
 test "delay lines hold items for whole turns" {
   expect delay_lines([0, 2, 1]).shifts == [0, 6, 3]
   expect delay_lines([0, 2, 1]).storage() == 3

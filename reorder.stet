@@ -26,7 +26,7 @@ pub type Problem =
   | empty
   | collision(Collision)
   | shift_too_large(Int)  // This holds the position of an item that would move too far.
-  | period_too_long(Int)  // This holds the `max_period` that the caller gave.
+  | period_too_long(Int)  // This holds the `max_period` that applied.
 
 Problem is Shown {
   fn text(self) -> Text {
