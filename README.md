@@ -64,6 +64,7 @@ A pattern takes 8 bytes for each item of its period, and calls take time roughly
 ## What's proved
 - No pattern sends two items to the same position, however it was made.
 - `from_shifts` moves every item by the amount that was given. It refuses a cycle only if it's empty, has too large a shift or collides, and the pair that it reports does collide.
+- `block`, `transpose`, `delay_lines` and `convolutional` make the moves described above, at every position of the stream. `block` refuses just what `from_shifts` would, and the pair that it reports does collide. `transpose` refuses just a block of more than `max_period` or 2^60 items. The other two refuse just too large a shift, or a list of no lines.
 - A pattern followed by its inverse leaves every position unchanged, and so does the other order. `a.then(a.inverse())` is never refused, and is the identity.
 - `a.then(b)` moves every item as `a` and then `b` would. It's refused only for too large a shift, or for `max_period`.
 - The period is the shortest, and patterns that move every item alike are equal.
@@ -72,7 +73,6 @@ A pattern takes 8 bytes for each item of its period, and calls take time roughly
 - No two neighbors end up closer than the reported spread, and some two end up that close.
 
 ## What's only tested
-- That `block`, `transpose`, `delay_lines` and `convolutional` make the moves described above, and refuse only what they should.
 - That a `Reorderer` gives out each item when it's due, from exactly `storage()` slots, and that `undoing` restores the stream. The tests compare it with a plain model. Its slot numbers are checked at run time.
 - The example above. test/readme.sh runs it in a new project, and compares what it prints with its comments.
 - Speed. test/large.stet runs periods of 9 million items, and streams of 20 million.

@@ -1,3 +1,5 @@
+import ./plain { Amount, Amounts, Moves }
+
 type Side = Int where 1 <= it <= 8
 
 test "a block repeats from the start of each block" {
@@ -6,6 +8,12 @@ test "a block repeats from the start of each block" {
 }
 
 test "items may cross a block's boundaries" { expect block([-1, 1, 3]).shifts == [-1, 0, 1] }
+
+test "a block sends its items to their destinations" (moves: Moves) {
+  shifts = plain.shifts_of(moves)
+  destinations = List.filled_by(shifts.size, item => plain.destination(shifts, item))
+  expect block(destinations) == from_shifts(shifts)
+}
 
 test "a block is refused if it collides with itself or with another block" {
   expect block([1, 0, 1]) fails :collision(Collision { first: 0, second: 2, destination: 1 })
@@ -51,6 +59,27 @@ test "delay lines hold items for whole turns" {
   expect delay_lines([0, 2, 1]).storage() == 3
   expect delay_lines([0, -2, -1]) == delay_lines([0, 2, 1]).inverse()
   expect delay_lines([4, 4]) == delay_lines([8])
+}
+
+test "delay lines give each item back in its own lane" (lengths: Amounts) {
+  pattern = delay_lines(lengths.map(length => Int(length)))
+  for turn in -3..3 {
+    for lane, length in lengths {
+      expect pattern.destination(turn * lengths.size + lane)
+        == (turn + length) * lengths.size + lane
+    }
+  }
+}
+
+test "a convolutional interleaver's lines grow by a step" (lanes: Side, step: Amount) {
+  expect convolutional(lanes, step) == delay_lines(List.filled_by(lanes, lane => lane * step))
+}
+
+test "the builders accept the largest shifts" {
+  expect block([max_shift, 1 - max_shift]).shifts == [max_shift, -max_shift]
+  expect delay_lines([max_shift / 2, -max_shift / 2]).shifts == [max_shift, -max_shift]
+  expect convolutional(2, max_shift / 2).shifts == [0, max_shift]
+  expect convolutional(1, each(Int.min_value(), Int.max_value())) == identity()
 }
 
 test "the DVB interleaver has its well-known latency and memory" {

@@ -73,6 +73,8 @@ spec fn collides(shifts: [Int], pair: Collision) -> Bool {
     and moved(shifts, pair.second) == pair.destination
 }
 
+spec fn is_too_far(shift: Int) -> Bool { shift < -max_shift or shift > max_shift }
+
 // Makes the pattern that moves the item at position `i` by `shifts[i mod shifts.size]`. A juggler's
 // siteswap is such a list.
 pub fn from_shifts(shifts: [Int]) -> Pattern fails Problem {
@@ -81,10 +83,11 @@ pub fn from_shifts(shifts: [Int]) -> Pattern fails Problem {
   }
 
   claim never fails Problem.period_too_long(_)
-  claim if fails Problem.empty { shifts.size == 0 }
+  claim (fails Problem.empty) == (shifts.size == 0)
   claim if fails Problem.collision(pair) { collides(shifts, pair) }
+  claim (fails Problem.shift_too_large(_)) == any shift in shifts { is_too_far(shift) }
   claim if fails Problem.shift_too_large(item) {
-    0 <= item < shifts.size and not (-max_shift <= shifts[item] <= max_shift)
+    0 <= item < shifts.size and is_too_far(shifts[item])
   }
 
   if shifts.is_empty() { fail :empty }

@@ -1,4 +1,4 @@
-// Why a block interleaver can't collide.
+// Why a block interleaver and a bank of delay lines can't collide.
 
 part of reorder
 
@@ -20,5 +20,23 @@ proof fn transpose_is_collision_free(rows: Int, columns: Int, shifts: [Int]) {
   size = shifts.size
   prove every item in 0..size { transposed(columns, rows, landing(shifts, item)) == item } by {
     transposes_back(rows, columns, item)
+  }
+}
+
+// Each item stays in its own lane.
+proof fn delay_lines_keep_apart(lengths: [Int], shifts: [Int]) {
+  require shifts.size == lengths.size
+  require every lane, shift in shifts { shift == lengths[lane] * lengths.size }
+  claim every pair: Collision { not collides(shifts, pair) }
+
+  prove every lane in 0..shifts.size { landing(shifts, lane) == lane } by {
+    phase_is_unique(moved(shifts, lane), shifts.size, lengths[lane], lane)
+  }
+
+  prove is_collision_free(shifts)
+  prove every pair: Collision { not collides(shifts, pair) } by {
+    if shifts.size > 0 and pair.first != pair.second {
+      stays_apart(shifts, pair.first, pair.second)
+    }
   }
 }
