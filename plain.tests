@@ -36,7 +36,7 @@ pub data Move { rank: u8, cycles: Cycles }
 pub type Cycles = Int where -2 <= it <= 2
 pub type Moves = List<Move> where 1 <= it.size <= 6
 
-pub fn shifts_of(moves: Moves) -> List<Int> {
+pub fn shifts_of(moves: [Move]) -> List<Int> {
   phases = List.filled_by(moves.size, item => item).sorted_by(item => moves[item].rank)
   List.filled_by(moves.size, item => phases[item] - item + moves[item].cycles * moves.size)
 }

@@ -1,4 +1,33 @@
-import ./plain { Moves }
+import random
+import ./plain { Move, Moves }
+
+type LongPeriod = Int where 7 <= it <= 200
+
+// Runs a stream with gaps for several cycles and then drains it, beside a table of when each item
+// is due. The items are their ticks.
+fn expect_on_time(shifts: [Int], is_gap: fn(Int) -> Bool) {
+  delay = max(0, -(shifts.min() else 0))
+  longest_wait = (shifts.max() else 0) + delay
+  end = 3 * (shifts.size + longest_wait)
+  var reorderer = Reorderer<Int>.new(from_shifts(shifts)), due = Map<Int, Int>()
+  for tick in 0..end + longest_wait {
+    item: Int? = if tick < end and not is_gap(tick) { tick } else { none }
+    if item is not none { due[plain.destination(shifts, tick) + delay] = tick }
+    expect reorderer.step(item) == due.swap_remove(tick)
+    expect reorderer.is_empty() == due.is_empty()
+  }
+
+  expect reorderer.is_empty()
+  expect reorderer.slots.size == shifts.sum() / shifts.size + delay
+}
+
+fn expect_restored(pattern: Pattern) {
+  var sender = Reorderer<Int>.new(pattern), receiver = Reorderer<Int>.undoing(pattern)
+  latency = (pattern.shifts.max() else 0) + pattern.delay()
+  for tick in 0..3 * (pattern.period() + latency) {
+    expect receiver.step(sender.step(tick)) == if tick < latency { none } else { tick - latency }
+  }
+}
 
 test "a transpose comes out by columns, after its delay" {
   var reorderer = Reorderer<Char>.new(transpose(2, 3)), out = ""
@@ -29,6 +58,30 @@ test "a second reorderer restores the stream, a fixed time later" (moves: Moves)
     received = receiver.step(sender.step("item {tick}"))
     expect received == if tick < latency { none } else { some("item {tick - latency}") }
   }
+}
+
+test "long cycles run on time, and are restored" (period: LongPeriod, seed: u32) {
+  var rng = random.new(seed)
+  moves = List.filled_by(period, _ => Move { rank: u8(rng.below(256)), cycles: rng.below(5) - 2 })
+  shifts = plain.shifts_of(moves)
+  expect_on_time(shifts, _ => rng.below(4) == 0)
+  expect_restored(from_shifts(shifts))
+}
+
+test "cycles with many orbits, long waits or no waits run on time, and are restored" {
+  pattern = each(
+    transpose(16, 16),
+    transpose(13, 23),
+    convolutional(12, 17),
+    convolutional(7, -3),
+    convolutional(5, 2).then(transpose(7, 9)),
+    block(List.filled_by(300, item => 299 - item)),
+    from_shifts([1000]),
+    from_shifts([-1000]),
+  )
+
+  expect_on_time(pattern.shifts, tick => tick % 11 == 3)
+  expect_restored(pattern)
 }
 
 test "an item that's itself none isn't taken for a gap" {
