@@ -6,8 +6,8 @@
 
 pub module
 
-part period, blocks, algebra, timing, spread, reorderer
-part proofs/cycles, proofs/period, proofs/blocks, proofs/algebra, proofs/storage
+part period, blocks, algebra, timing, spread, orbits, reorderer
+part proofs/cycles, proofs/period, proofs/blocks, proofs/algebra, proofs/storage, proofs/orbits
 
 must only panic explicitly
 

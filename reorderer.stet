@@ -1,16 +1,6 @@
 // Runs a pattern on a live stream, in exactly the storage that it reports.
-//
-// Each arriving item takes the slot of the one that leaves on that tick. So a slot is next used
-// when its item is due, just as a juggler throws a ball again on the beat that it's caught.
-// Following a slot from phase to phase traces an orbit, which has one slot for each cycle that it
-// takes to come round. Each phase of the orbit uses those slots in rotation.
 
 part of reorder
-
-// One phase's view of its orbit, which has the slots `start..end`. There are none if the phase's
-// items leave as they arrive. The phase uses the slot below `above` next, and wraps round at
-// `start`.
-data Rotation { start: Size, end: Size, above: Size }
 
 pub type Reorderer<T: Owned> { slots: List<T?>, rotations: List<Rotation>, phase: Size, held: Int }
   where phase < rotations.size
@@ -18,36 +8,12 @@ pub type Reorderer<T: Owned> { slots: List<T?>, rotations: List<Rotation>, phase
 // Makes a reorderer that gives out the item of tick `i` at tick `destination(i) + delay()`. The
 // first tick is 0. This allocates all `pattern.storage()` slots at once.
 pub fn Reorderer.new(pattern: Pattern) -> Reorderer<T> {
+  claim never panics
   claim terminates
+  claim result.slots.size == pattern.storage()
 
-  period = pattern.period()
-  delay = pattern.delay()
-  var slots = List<T?>(), rotations = List.filled(period, Rotation { start: 0, end: 0, above: 0 })
-  slots.reserve(pattern.storage())
-  var is_placed = List.filled(period, false), orbit = List<Size>()
-  for first in 0..period {
-    start = slots.size
-    orbit.clear()
-    var phase = first
-    while not is_placed[phase] {
-      decreases is_placed.count(placed => not placed)
-
-      is_placed[phase] = true
-      orbit.push(phase)
-      rotations[phase].above = slots.size
-      departure = pattern.destination(phase) + delay
-      for _ in 0..departure / period { slots.push(none) }
-      phase = departure.floor_mod(period)
-    }
-
-    for member in orbit {
-      edit rotation = rotations.get(member) else panic("an orbit holds only phases")
-      rotation.start = start
-      rotation.end = slots.size
-    }
-  }
-
-  Reorderer { slots, rotations, phase: 0, held: 0 }
+  var slots = List<T?>.filled_by(pattern.storage(), _ => none)
+  Reorderer { rotations: share_out(pattern, slots.size), slots, phase: 0, held: 0 }
 }
 
 // Makes a reorderer that restores the order of what `Reorderer.new(pattern)` gives out, if it gets

@@ -35,6 +35,14 @@ pub fn Pattern.runnable(self) -> Pattern fails Problem {
   @then(Pattern { shifts: [@delay()] })
 }
 
+// When each item of a stream leaves, under a pattern and its delay. It exists only in proofs.
+pub spec data Schedule { shifts: List<Int>, delay: Int }
+
+pub spec fn Pattern.schedule(self) -> Schedule { Schedule { shifts: @shifts, delay: @delay() } }
+
+// The tick at which an item leaves, given the tick at which it arrives.
+pub spec fn Schedule.due(self, arrival: Int) -> Int { moved(@shifts, arrival) + @delay }
+
 // How many of the items in `from..to` are still there at the start of a tick.
 spec fn waiting(shifts: [Int], delay: Int, from: Int, to: Int, tick: Int) -> Int {
   decreases to - from
