@@ -7,7 +7,13 @@
 pub module
 
 part period, blocks, algebra, timing, spread, orbits, reorderer
-part proofs/cycles, proofs/period, proofs/blocks, proofs/algebra, proofs/storage, proofs/orbits
+part proofs/cycles
+part proofs/period
+part proofs/blocks
+part proofs/algebra
+part proofs/storage
+part proofs/orbits
+part proofs/slots
 
 must only panic explicitly
 

@@ -2,8 +2,22 @@
 
 part of reorder
 
-pub type Reorderer<T: Owned> { slots: List<T?>, rotations: List<Rotation>, phase: Size, held: Int }
-  where phase < rotations.size
+pub type Reorderer<T: Owned> {
+  slots: List<T?>,
+  rotations: List<Rotation>,
+  phase: Size,
+  held: Int,
+
+  // These exist only in proofs. `given` has the item or gap of each tick so far, and `layout` has
+  // the rotations as they were at first.
+  pub readonly schedule: ProofOnly<Schedule>,
+  pub readonly given: ProofOnly<List<T?>>,
+  layout: ProofOnly<List<Rotation>>,
+} where phase < rotations.size
+  claim is_layout(@schedule, @layout, @slots.size)
+  claim @phase == phase_of(@given.size, @schedule.period())
+  claim have_turned(@layout, @rotations, @given.size)
+  claim holds_waiting_items(@schedule, @layout, @slots, @given)
 
 // Makes a reorderer that gives out the item of tick `i` at tick `destination(i) + delay()`. The
 // first tick is 0. This allocates all `pattern.storage()` slots at once.
@@ -11,9 +25,21 @@ pub fn Reorderer.new(pattern: Pattern) -> Reorderer<T> {
   claim never panics
   claim terminates
   claim result.slots.size == pattern.storage()
+  claim result.schedule == pattern.schedule() and result.given.size == 0
 
-  var slots = List<T?>.filled_by(pattern.storage(), _ => none)
-  Reorderer { rotations: share_out(pattern, slots.size), slots, phase: 0, held: 0 }
+  slots = List<T?>.filled_by(pattern.storage(), _ => none)
+  rotations = share_out(pattern, slots.size)
+  proof starts_unturned(pattern.schedule(), rotations, slots.size)
+  proof starts_with_gaps(pattern.schedule(), rotations, slots)
+  Reorderer {
+    schedule: proof_only(pattern.schedule()),
+    given: proof_only([]),
+    layout: proof_only(rotations),
+    slots,
+    rotations,
+    phase: 0,
+    held: 0,
+  }
 }
 
 // Makes a reorderer that restores the order of what `Reorderer.new(pattern)` gives out, if it gets
@@ -26,15 +52,37 @@ pub fn Reorderer.undoing(pattern: Pattern) -> Reorderer<T> fails Problem {
 // Runs one tick. Takes the item that arrives, and returns the one that leaves. None is a gap, which
 // moves as an item would, and the stream before the first tick is all gaps.
 pub fn Reorderer.step(edit self, take item: T?) -> T? {
+  spec tick = old @given.size
+  claim identical(@given, old @given + [old item])
+  claim @schedule == old @schedule and @slots.size == old @slots.size
+
+  // The item that's due comes out, and nothing else does.
+  claim every arrival in 0..=tick {
+    if @schedule.due(arrival) == tick { identical(result, @given[arrival]) }
+  }
+
+  claim result is none or any arrival in 0..=tick { @schedule.due(arrival) == tick }
+
+  proof next_slot_is_ready(@schedule, @layout, @rotations, @slots.size, tick)
+  proof due_item_is_in_slot(@schedule, @layout, @slots, @given)
+  @given = proof_only(@given + [item])
+
   edit rotation = @rotations[@phase]
   @phase = if @phase + 1 == @rotations.size { 0 } else { @phase + 1 }
-  if rotation.start >= rotation.end { return item }
+  var leaving = item
+  if rotation.start < rotation.end {
+    rotation.above =
+      (if rotation.above > rotation.start { rotation.above } else { rotation.end }) - 1
+    edit slot = @slots[rotation.above]
+    if leaving is not none { @held += 1 }
+    if slot is not none { @held -= 1 }
+    swap(edit slot, edit leaving)
+  }
 
-  rotation.above = (if rotation.above > rotation.start { rotation.above } else { rotation.end }) - 1
-  edit slot = @slots.get(rotation.above) else panic("a rotation stays inside its orbit's slots")
-  if item is not none { @held += 1 }
-  if slot is not none { @held -= 1 }
-  replace(edit slot, item)
+  proof phase_moves_on(tick, @schedule.period())
+  proof rotations_turn(@layout, old @rotations, @rotations, tick)
+  proof slots_stay_right(@schedule, @layout, old @slots, @slots, old @given, old item)
+  leaving
 }
 
 // Says whether every item has left. To end a stream, call `step(none)` until they have.
