@@ -18,6 +18,8 @@ pub type Reorderer<T: Owned> {
   claim @phase == phase_of(@given.size, @schedule.period())
   claim have_turned(@layout, @rotations, @given.size)
   claim holds_waiting_items(@schedule, @layout, @slots, @given)
+  claim @held == @slots.count(slot => slot is not none)
+  claim @held == still_to_leave(@schedule, @given, @given.size)
 
 // Makes a reorderer that gives out the item of tick `i` at tick `destination(i) + delay()`. The
 // first tick is 0. This allocates all `pattern.storage()` slots at once.
@@ -53,6 +55,7 @@ pub fn Reorderer.undoing(pattern: Pattern) -> Reorderer<T> fails Problem {
 // moves as an item would, and the stream before the first tick is all gaps.
 pub fn Reorderer.step(edit self, take item: T?) -> T? {
   spec tick = old @given.size
+  claim never panics
   claim identical(@given, old @given + [old item])
   claim @schedule == old @schedule and @slots.size == old @slots.size
 
@@ -65,6 +68,7 @@ pub fn Reorderer.step(edit self, take item: T?) -> T? {
 
   proof next_slot_is_ready(@schedule, @layout, @rotations, @slots.size, tick)
   proof due_item_is_in_slot(@schedule, @layout, @slots, @given)
+  proof one_comes_and_one_goes(@schedule, @given, item)
   @given = proof_only(@given + [item])
 
   edit rotation = @rotations[@phase]
@@ -86,4 +90,10 @@ pub fn Reorderer.step(edit self, take item: T?) -> T? {
 }
 
 // Says whether every item has left. To end a stream, call `step(none)` until they have.
-pub fn Reorderer.is_empty(self) -> Bool { @held == 0 }
+pub fn Reorderer.is_empty(self) -> Bool {
+  claim result
+    == every arrival, item in @given { item is none or @schedule.due(arrival) < @given.size }
+
+  proof none_to_leave(@schedule, @given, @given.size)
+  @held == 0
+}

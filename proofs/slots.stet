@@ -297,3 +297,48 @@ proof fn slots_stay_right<T: Exact>(
     no_slot_is_shared(schedule, layout, before.size, arrival, tick, tick + 1)
   }
 }
+
+// How many of the items, leaving out gaps, are due at a tick or later.
+spec fn still_to_leave<T: Exact>(schedule: Schedule, given: [T?], tick: Int) -> Int {
+  claim result >= 0
+
+  if given.size == 0 { return 0 }
+  last = given.size - 1
+  still_to_leave(schedule, given[..last], tick)
+    + Int(given[last] is not none and schedule.due(last) >= tick)
+}
+
+proof fn none_to_leave<T: Exact>(schedule: Schedule, given: [T?], tick: Int) {
+  claim (still_to_leave(schedule, given, tick) == 0)
+    == every arrival, item in given { item is none or schedule.due(arrival) < tick }
+  decreases given.size
+
+  if given.size > 0 { none_to_leave(schedule, given[..given.size - 1], tick) }
+}
+
+proof fn one_goes<T: Exact>(schedule: Schedule, given: [T?], leaver: Int, tick: Int) {
+  require schedule.is_sound(), schedule.due(leaver) == tick
+  claim still_to_leave(schedule, given, tick + 1)
+    == still_to_leave(schedule, given, tick) - Int(arrived(given, leaver) is not none)
+  decreases given.size
+
+  if given.size > 0 {
+    last = given.size - 1
+    one_goes(schedule, given[..last], leaver, tick)
+    if last != leaver { stays_apart(schedule.shifts, last, leaver) }
+  }
+}
+
+proof fn one_comes_and_one_goes<T: Exact>(schedule: Schedule, given: [T?], item: T?) {
+  require schedule.is_sound()
+
+  spec tick = given.size
+  claim still_to_leave(schedule, given + [item], tick + 1)
+    == still_to_leave(schedule, given, tick)
+      + Int(item is not none)
+      - Int(arrived(given + [item], schedule.leaver(tick)) is not none)
+
+  one_item_is_due(schedule, tick)
+  one_goes(schedule, given + [item], schedule.leaver(tick), tick)
+  prove schedule.due(tick) >= tick
+}
