@@ -71,10 +71,10 @@ A pattern takes 8 bytes for each item of its period, and calls take time roughly
 - Under the reported delay no item leaves before it arrives, and under any smaller one that's 0 or more, some item would. `runnable` adds just that delay.
 - At every tick of an endless stream, exactly `storage()` items are waiting.
 - A `Reorderer` has exactly `storage()` slots. On each tick it gives out the item that's due, or a gap if none is, so it never loses, repeats or invents one. `is_empty` is true just when every item that went in has come out.
+- `Reorderer.undoing(pattern)` restores the stream, gaps included, late by the longest that any item waits. It's refused just if that's over 2^60 ticks. A loop like the example's ends, with every item back once and in order.
 - No call panics if its arguments are in range. That doesn't cover running out of memory.
 - No two neighbors end up closer than the reported spread, and some two end up that close.
 
 ## What's only tested
-- That `undoing` restores the stream.
 - The example above. test/readme.sh runs it in a new project, and compares what it prints with its comments.
 - Speed. test/large.stet runs periods of 9 million items, and streams of 20 million.

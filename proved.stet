@@ -1,6 +1,6 @@
 // Laws that take several calls. This file is only here for its proofs, and users can't import it.
 
-import ./reorder { Pattern, moved }
+import ./reorder { Pattern, Problem, Reorderer, moved }
 
 // Composing a pattern with its inverse is never refused, and gives the identity.
 pub fn then_inverse(pattern: Pattern) -> Pattern {
@@ -19,4 +19,72 @@ pub fn then_inverse(pattern: Pattern) -> Pattern {
   both = pattern.then(inverse)
   proof reorder.same_moves_are_equal(both, reorder.identity())
   both
+}
+
+// Sends items through a reorderer and the one that undoes it, by the loop in README.md. The loop
+// ends, and every item has come back once, in its first order.
+pub fn round_trip(pattern: Pattern, items: [Int]) -> List<Int> fails Problem {
+  claim terminates
+  claim if succeeds { result == items }
+  claim fails == any shift in pattern.shifts { shift + pattern.delay() > reorder.max_shift }
+
+  var sender = Reorderer<Int>.new(pattern), receiver = Reorderer<Int>.undoing(pattern)
+  var next = 0, received = List<Int>()
+  spec latency = receiver.schedule.delay
+  while not (next == items.size and sender.is_empty() and receiver.is_empty()) {
+    invariant are_joined(sender, receiver) and receiver.schedule.delay == latency
+    invariant next == min(sender.given.size, items.size)
+      and sender.given.size <= items.size + latency
+    invariant every tick, item in sender.given { item == items.get(tick) }
+    invariant received == items[..max(0, sender.given.size - latency)]
+    decreases items.size + latency - sender.given.size
+
+    proof empty_when_all_are_back(sender, receiver)
+    if relay(edit sender, edit receiver, items.get(next)) is some(item) { received.push(item) }
+    if next < items.size { next += 1 }
+  }
+
+  proof empty_when_all_are_back(sender, receiver)
+  prove items.size == 0 or given_at(sender, items.size - 1) is not none
+  prove received.size == items.size
+  received
+}
+
+// The receiver undoes the sender, and has been given each of its results in turn.
+spec fn are_joined(sender: Reorderer<Int>, receiver: Reorderer<Int>) -> Bool {
+  receiver.schedule.undoes(sender.schedule)
+    and receiver.given.size == sender.given.size
+    and every tick, item in receiver.given {
+      item == given_at(sender, receiver.schedule.due(tick) - receiver.schedule.delay)
+    }
+}
+
+spec fn given_at(reorderer: Reorderer<Int>, tick: Int) -> Int? {
+  if 0 <= tick < reorderer.given.size { reorderer.given[tick] } else { none }
+}
+
+// One tick of both gives back what went in a fixed time ago, even if that was a gap.
+fn relay(edit sender: Reorderer<Int>, edit receiver: Reorderer<Int>, item: Int?) -> Int? {
+  proved require are_joined(sender, receiver), sender.given.size <= reorder.max_position
+  claim result == given_at(sender, (old sender).given.size - receiver.schedule.delay)
+  claim are_joined(sender, receiver) and sender.given == (old sender).given + [item]
+  claim receiver.schedule == (old receiver).schedule
+
+  spec tick = sender.given.size
+  spec source = receiver.schedule.due(tick) - receiver.schedule.delay
+  spec arrival = sender.schedule.due(tick - receiver.schedule.delay)
+  prove sender.schedule.due(source) == tick and source <= tick
+  prove receiver.schedule.due(arrival) == tick and arrival <= tick
+  sent = sender.step(item)
+  prove sent == given_at(sender, source)
+  leaving = receiver.step(sent)
+  prove leaving == given_at(receiver, arrival)
+  leaving
+}
+
+proof fn empty_when_all_are_back(sender: Reorderer<Int>, receiver: Reorderer<Int>) {
+  require are_joined(sender, receiver), sender.given.size <= reorder.max_position
+  claim (sender.is_empty() and receiver.is_empty()) == every tick, item in sender.given {
+    item is none or tick + receiver.schedule.delay < sender.given.size
+  }
 }

@@ -13,7 +13,7 @@ part proofs/blocks
 part proofs/algebra
 part proofs/storage
 part proofs/orbits
-part proofs/slots
+part proofs/slots, proofs/undoing
 
 must not panic
 

@@ -48,7 +48,22 @@ pub fn Reorderer.new(pattern: Pattern) -> Reorderer<T> {
 // each of that one's results in turn, gaps included. That isn't `Reorderer.new(pattern.inverse())`,
 // since the first one's delay puts the stream out of step with the cycle.
 pub fn Reorderer.undoing(pattern: Pattern) -> Reorderer<T> fails Problem {
-  Reorderer<T>.new(pattern.runnable().inverse())
+  claim if succeeds {
+    result.schedule.undoes(pattern.schedule()) and result.given.size == 0
+  }
+
+  // The stream is late by the longest that any item waits in the first reorderer.
+  claim if succeeds {
+    pattern.shifts.max() == result.schedule.delay - pattern.delay()
+  }
+
+  claim fails == any shift in pattern.shifts { shift + pattern.delay() > max_shift }
+  claim succeeds or fails Problem.shift_too_large(_)
+
+  runnable = pattern.runnable()
+  proof inverse_undoes_schedule(pattern, runnable)
+  proof inverse_delay_is_longest_wait(pattern, runnable)
+  Reorderer<T>.new(runnable.inverse())
 }
 
 // Runs one tick. Takes the item that arrives, and returns the one that leaves. None is a gap, which

@@ -84,6 +84,10 @@ test "cycles with many orbits, long waits or no waits run on time, and are resto
   expect_restored(pattern)
 }
 
+test "undoing is refused if an item would wait too long" {
+  expect Reorderer<Int>.undoing(from_shifts([max_shift, -max_shift])) fails :shift_too_large(0)
+}
+
 test "an item that's itself none isn't taken for a gap" {
   var reorderer = Reorderer<Int?>.new(from_shifts([1]))
   expect reorderer.step(some(none)) is none and not reorderer.is_empty()

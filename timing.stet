@@ -31,6 +31,7 @@ pub fn Pattern.runnable(self) -> Pattern fails Problem {
   }
 
   claim succeeds or fails Problem.shift_too_large(_)
+  claim fails == any shift in @shifts { shift + @delay() > max_shift }
 
   @then(Pattern { shifts: [@delay()] })
 }
@@ -42,6 +43,14 @@ pub spec fn Pattern.schedule(self) -> Schedule { Schedule { shifts: @shifts, del
 
 // The tick at which an item leaves, given the tick at which it arrives.
 pub spec fn Schedule.due(self, arrival: Int) -> Int { moved(@shifts, arrival) + @delay }
+
+// Whatever leaves `sender` and goes straight into this schedule comes out in its first order, and
+// this schedule's delay after it first arrived.
+pub spec fn Schedule.undoes(self, sender: Schedule) -> Bool {
+  every tick: Int {
+    @due(sender.due(tick)) == tick + @delay and sender.due(@due(tick) - @delay) == tick
+  }
+}
 
 // How many of the items in `from..to` are still there at the start of a tick.
 spec fn waiting(shifts: [Int], delay: Int, from: Int, to: Int, tick: Int) -> Int {
