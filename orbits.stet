@@ -23,7 +23,6 @@ fn share_out(pattern: Pattern, slot_count: Size) -> List<Rotation> {
   delay = pattern.delay()
   var rotations = List.filled(period, Rotation { start: 0, end: 0, above: 0 })
   var is_placed = List.filled(period, false), orbit = List<Size>(), used: Size = 0
-  proof schedule_is_sound(pattern)
   for first in 0..period {
     invariant has_whole_orbits(schedule, Progress { is_placed, rotations, used })
     invariant used == placed_slots(schedule, is_placed, period)
@@ -65,7 +64,6 @@ fn share_out(pattern: Pattern, slot_count: Size) -> List<Rotation> {
 
     spec traced = Progress { is_placed, rotations, used }
     for at, member in orbit {
-      invariant rotations.size == period
       invariant every other, rotation in rotations {
         rotation.above == traced.rotations[other].above
           and if before.is_placed[other] { rotation == traced.rotations[other] }

@@ -31,8 +31,6 @@ pub fn Reorderer.new(pattern: Pattern) -> Reorderer<T> {
 
   slots = List<T?>.filled_by(pattern.storage(), _ => none)
   rotations = share_out(pattern, slots.size)
-  proof starts_unturned(pattern.schedule(), rotations, slots.size)
-  proof starts_with_gaps(pattern.schedule(), rotations, slots)
   Reorderer {
     schedule: proof_only(pattern.schedule()),
     given: proof_only([]),

@@ -81,6 +81,7 @@ pub fn Pattern.storage(self) -> Int {
   delay = @delay()
   var total = 0
   for item, shift in @shifts {
+    // This is the count that `storage_is_exact` shows to be the items waiting.
     invariant total == crossings(@shifts, delay, item)
     invariant 0 <= total and total * @period() <= item * (@period() + 2 * max_shift)
 

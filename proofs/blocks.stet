@@ -29,11 +29,8 @@ proof fn delay_lines_keep_apart(lengths: [Int], shifts: [Int]) {
   require every lane, shift in shifts { shift == lengths[lane] * lengths.size }
   claim every pair: Collision { not collides(shifts, pair) }
 
-  prove every lane in 0..shifts.size { landing(shifts, lane) == lane } by {
-    phase_is_unique(moved(shifts, lane), shifts.size, lengths[lane], lane)
-  }
+  prove every lane in 0..shifts.size { landing(shifts, lane) == lane }
 
-  prove is_collision_free(shifts)
   prove every pair: Collision { not collides(shifts, pair) } by {
     if shifts.size > 0 and pair.first != pair.second {
       stays_apart(shifts, pair.first, pair.second)

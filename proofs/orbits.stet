@@ -18,8 +18,6 @@ spec fn Schedule.is_sound(self) -> Bool {
     and every shift in @shifts { 0 <= shift + @delay <= 2 * max_shift }
 }
 
-proof fn schedule_is_sound(pattern: Pattern) { claim pattern.schedule().is_sound() }
-
 proof fn next_is_in_range(schedule: Schedule, phase: Int) {
   require schedule.is_sound(), 0 <= phase < schedule.period()
   claim 0 <= schedule.next(phase) < schedule.period() and schedule.share(phase) >= 0

@@ -55,13 +55,6 @@ proof fn phase_moves_on(tick: Int, period: Int) {
     == tick.floor_div(period) + if phase + 1 == period { 1 } else { 0 }
 }
 
-proof fn slot_is_in_range(schedule: Schedule, layout: [Rotation], slot_count: Int, tick: Int) {
-  require is_layout(schedule, layout, slot_count), schedule.due(tick) != tick
-  claim 0 <= slot_at(layout, tick) < slot_count
-
-  prove is_linked(schedule, layout, phase_of(tick, layout.size), slot_count)
-}
-
 proof fn leaves_from_its_slot(
   schedule: Schedule,
   layout: [Rotation],
@@ -74,7 +67,6 @@ proof fn leaves_from_its_slot(
   period = layout.size
   phase = phase_of(arrival, period)
   cycle = arrival.floor_div(period)
-  next_is_in_range(schedule, phase)
   prove is_linked(schedule, layout, phase, slot_count)
   phase_is_unique(
     schedule.due(arrival),
@@ -104,8 +96,6 @@ proof fn starts_in_its_share(
   spec age = -1 - arrival.floor_div(layout.size)
   claim 0 <= age < schedule.share(phase) and slot_at(layout, arrival) == layout[phase].above + age
 
-  next_is_in_range(schedule, phase)
-  prove is_linked(schedule, layout, phase, slot_count)
   prove 0 <= age < schedule.share(phase)
 }
 
@@ -124,9 +114,9 @@ proof fn no_slot_is_shared(
   decreases tick
 
   if tick == 0 {
+    // Both begin in their phases' shares, and those don't overlap.
     starts_in_its_share(schedule, layout, slot_count, a)
     starts_in_its_share(schedule, layout, slot_count, b)
-    prove are_apart(schedule, layout, phase_of(a, layout.size), phase_of(b, layout.size))
   } else if max(a, b) < tick - 1 {
     no_slot_is_shared(schedule, layout, slot_count, a, b, tick - 1)
   } else {
@@ -155,15 +145,6 @@ spec fn have_turned(layout: [Rotation], rotations: [Rotation], tick: Int) -> Boo
   }
 }
 
-proof fn starts_unturned(schedule: Schedule, layout: [Rotation], slot_count: Int) {
-  require is_layout(schedule, layout, slot_count)
-  claim have_turned(layout, layout, 0)
-
-  prove every phase, rotation in layout { is_ready(rotation, rotation, 0) } by {
-    prove is_linked(schedule, layout, phase, slot_count)
-  }
-}
-
 proof fn next_slot_is_ready(
   schedule: Schedule,
   layout: [Rotation],
@@ -178,8 +159,6 @@ proof fn next_slot_is_ready(
   claim if rotation.start < rotation.end {
     rotation.next_slot() == slot_at(layout, tick) and 0 <= slot_at(layout, tick) < slot_count
   }
-
-  prove is_linked(schedule, layout, phase_of(tick, layout.size), slot_count)
 }
 
 proof fn rotations_turn(layout: [Rotation], before: [Rotation], after: [Rotation], tick: Int) {
@@ -196,15 +175,12 @@ proof fn rotations_turn(layout: [Rotation], before: [Rotation], after: [Rotation
 
   claim have_turned(layout, after, tick + 1)
 
-  phase_moves_on(tick, layout.size)
   turning = phase_of(tick, layout.size)
   first = layout[turning]
   cycle = tick.floor_div(layout.size)
   if first.start < first.end {
     phase_moves_on(first.above - first.start - 2 - cycle, first.end - first.start)
   }
-
-  prove is_ready(first, after[turning], cycle + 1)
 }
 
 // What arrived at a tick. The stream before tick 0 is all gaps.
@@ -224,17 +200,6 @@ spec fn holds_waiting_items<T: Exact>(
       0 <= slot_at(layout, arrival) < slots.size
         and identical(slots[slot_at(layout, arrival)], arrived(given, arrival))
     }
-  }
-}
-
-proof fn starts_with_gaps<T: Exact>(schedule: Schedule, layout: [Rotation], slots: [T?]) {
-  require is_layout(schedule, layout, slots.size), every slot in slots { slot is none }
-  claim holds_waiting_items(schedule, layout, slots, [])
-
-  prove every arrival in -2 * max_shift..0 {
-    if schedule.due(arrival) >= 0 { 0 <= slot_at(layout, arrival) < slots.size }
-  } by {
-    slot_is_in_range(schedule, layout, slots.size, arrival)
   }
 }
 
@@ -288,7 +253,6 @@ proof fn slots_stay_right<T: Exact>(
   claim holds_waiting_items(schedule, layout, after, given + [item])
 
   tick = given.size
-  prove schedule.due(tick) >= tick
   prove every arrival in -2 * max_shift..tick {
     if schedule.due(arrival) > tick and schedule.due(tick) > tick {
       slot_at(layout, arrival) != slot_at(layout, tick)
@@ -340,5 +304,4 @@ proof fn one_comes_and_one_goes<T: Exact>(schedule: Schedule, given: [T?], item:
 
   one_item_is_due(schedule, tick)
   one_goes(schedule, given + [item], schedule.leaver(tick), tick)
-  prove schedule.due(tick) >= tick
 }

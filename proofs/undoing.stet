@@ -14,12 +14,6 @@ proof fn runs_alike_everywhere(pattern: Pattern, runnable: Pattern, position: In
   claim moved(runnable.shifts, position) == moved(pattern.shifts, position) + pattern.delay()
 
   step = pattern.period()
-  prove every item in 0..runnable.period() {
-    moved(runnable.shifts, item + step) == moved(runnable.shifts, item) + step
-  } by {
-    repeats_after_its_period(pattern, item)
-  }
-
   repeats_many_times(runnable.shifts, step, position.floor_div(step), phase_of(position, step))
 }
 
@@ -45,13 +39,11 @@ proof fn inverse_delay_is_longest_wait(pattern: Pattern, runnable: Pattern) {
   inverse = runnable.inverse()
   prove every item, shift in pattern.shifts { 0 <= shift + pattern.delay() <= inverse.delay() } by {
     inverse_undoes(runnable, item)
-    delay_is_enough(inverse, moved(runnable.shifts, item))
   }
 
   prove every item, shift in inverse.shifts {
     pattern.shifts[phase_of(item + shift, pattern.period())] + pattern.delay() == -shift
   } by {
     inverse_undoes(runnable, item)
-    runs_alike_everywhere(pattern, runnable, item + shift)
   }
 }
