@@ -76,5 +76,5 @@ A pattern takes 8 bytes for each item of its period, and calls take time roughly
 - No two neighbors end up closer than the reported spread, and some two end up that close.
 
 ## What's only tested
-- The example above. test/readme.sh runs it in a new project, and compares what it prints with its comments.
+- The example above. test/readme.sh releases it in a new project, runs it, and compares what it prints with its comments.
 - Speed. test/large.stet runs periods of 9 million items, and streams of 20 million.

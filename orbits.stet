@@ -17,6 +17,7 @@ fn share_out(pattern: Pattern, slot_count: Size) -> List<Rotation> {
   proved require slot_count == pattern.storage()
 
   spec schedule = pattern.schedule()
+  claim result.size > 0
   claim is_layout(schedule, result, slot_count)
 
   period = pattern.period()

@@ -1,6 +1,6 @@
 // Laws that take several calls. This file is only here for its proofs, and users can't import it.
 
-import ./reorder { Pattern, Problem, Reorderer, moved }
+import ./reorder { Count, Pattern, Position, Problem, Reach, Reorderer, moved }
 
 // Composing a pattern with its inverse is never refused, and gives the identity.
 pub fn then_inverse(pattern: Pattern) -> Pattern {
@@ -34,11 +34,11 @@ pub fn round_trip(pattern: Pattern, items: [Int]) -> List<Int> fails Problem {
   while not (next == items.size and sender.is_empty() and receiver.is_empty()) {
     // The two stay joined, so each item comes back `latency` ticks after it was sent.
     invariant are_joined(sender, receiver) and receiver.schedule.delay == latency
-    invariant next == min(sender.given.size, items.size)
-      and sender.given.size <= items.size + latency
-    invariant every tick, item in sender.given { item == items.get(tick) }
-    invariant received == items[..max(0, sender.given.size - latency)]
-    decreases items.size + latency - sender.given.size
+    invariant next == min(sender.given().size, items.size)
+      and sender.given().size <= items.size + latency
+    invariant every tick, item in sender.given() { item == items.get(tick) }
+    invariant received == items[..max(0, sender.given().size - latency)]
+    decreases items.size + latency - sender.given().size
 
     proof empty_when_all_are_back(sender, receiver)
     if relay(edit sender, edit receiver, items.get(next)) is some(item) { received.push(item) }
@@ -53,24 +53,24 @@ pub fn round_trip(pattern: Pattern, items: [Int]) -> List<Int> fails Problem {
 // The receiver undoes the sender, and has been given each of its results in turn.
 spec fn are_joined(sender: Reorderer<Int>, receiver: Reorderer<Int>) -> Bool {
   receiver.schedule.undoes(sender.schedule)
-    and receiver.given.size == sender.given.size
-    and every tick, item in receiver.given {
+    and receiver.given().size == sender.given().size
+    and every tick, item in receiver.given() {
       item == given_at(sender, receiver.schedule.due(tick) - receiver.schedule.delay)
     }
 }
 
 spec fn given_at(reorderer: Reorderer<Int>, tick: Int) -> Int? {
-  if 0 <= tick < reorderer.given.size { reorderer.given[tick] } else { none }
+  if 0 <= tick < reorderer.given().size { reorderer.given()[tick] } else { none }
 }
 
 // One tick of both gives back what went in a fixed time ago, even if that was a gap.
 fn relay(edit sender: Reorderer<Int>, edit receiver: Reorderer<Int>, item: Int?) -> Int? {
-  proved require are_joined(sender, receiver), sender.given.size <= reorder.max_position
-  claim result == given_at(sender, (old sender).given.size - receiver.schedule.delay)
-  claim are_joined(sender, receiver) and sender.given == (old sender).given + [item]
+  proved require are_joined(sender, receiver), sender.given().size <= reorder.max_position
+  claim result == given_at(sender, (old sender).given().size - receiver.schedule.delay)
+  claim are_joined(sender, receiver) and sender.given() == (old sender).given() + [item]
   claim receiver.schedule == (old receiver).schedule
 
-  spec tick = sender.given.size
+  spec tick = sender.given().size
   spec source = receiver.schedule.due(tick) - receiver.schedule.delay
   spec arrival = sender.schedule.due(tick - receiver.schedule.delay)
   prove receiver.schedule.due(arrival) == tick and arrival <= tick
@@ -81,8 +81,64 @@ fn relay(edit sender: Reorderer<Int>, edit receiver: Reorderer<Int>, item: Int?)
 }
 
 proof fn empty_when_all_are_back(sender: Reorderer<Int>, receiver: Reorderer<Int>) {
-  require are_joined(sender, receiver), sender.given.size <= reorder.max_position
-  claim (sender.is_empty() and receiver.is_empty()) == every tick, item in sender.given {
-    item is none or tick + receiver.schedule.delay < sender.given.size
+  require are_joined(sender, receiver), sender.given().size <= reorder.max_position
+  claim (sender.is_empty() and receiver.is_empty()) == every tick, item in sender.given() {
+    item is none or tick + receiver.schedule.delay < sender.given().size
   }
+}
+
+type Packet { readings: Map<Text, F64>, parts: List<Packet> }
+unique type Ticket { number: Int }
+
+// A generic type is proved again for each item type that a program gives it, and a user's release
+// fails if that proof does. So this has it proved here for several kinds of item.
+pub fn runs_any_item(pattern: Pattern) fails Problem {
+  run_one_tick<F64>(pattern)
+  run_one_tick<Text>(pattern)
+  run_one_tick<Int?>(pattern)
+  run_one_tick<List<u8>>(pattern)
+  run_one_tick<Packet>(pattern)
+  run_one_tick<Ticket>(pattern)
+}
+
+fn run_one_tick<T: Owned>(pattern: Pattern) fails Problem {
+  var receiver = Reorderer<T>.undoing(pattern)
+  _ = receiver.step(none)
+  _ = receiver.is_empty()
+}
+
+// No call panics if its arguments fit their types. So `Position.of`, `Count.of` and `Reach.of` are
+// all the tests that outside input needs, and a `require` that's added later would break this.
+pub fn builders_never_panic(list: [Int], rows: Count, columns: Count, number: Int) {
+  claim never panics
+
+  _ = reorder.identity()
+  _ = reorder.from_shifts(list) catch _ {}
+  _ = reorder.block(list) catch _ {}
+  _ = reorder.transpose(rows, columns, max_period: number) catch _ {}
+  _ = reorder.delay_lines(list) catch _ {}
+  _ = reorder.convolutional(rows, number) catch _ {}
+}
+
+pub fn patterns_never_panic(a: Pattern, b: Pattern, position: Position, reach: Reach, limit: Int) {
+  claim never panics
+
+  _ = (a.destination(position), a.period(), a.delay(), a.storage(), a.spread(reach), a.inverse())
+  _ = a.then(b, max_period: limit) catch _ {}
+  _ = a.runnable() catch _ {}
+}
+
+pub fn reorderers_never_panic(pattern: Pattern, edit reorderer: Reorderer<Int>, item: Int?) {
+  claim never panics
+
+  _ = Reorderer<Int>.new(pattern)
+  _ = Reorderer<Int>.undoing(pattern) catch _ {}
+  _ = reorderer.step(item)
+  _ = reorderer.is_empty()
+}
+
+pub fn problems_never_panic(problem: Problem) {
+  claim never panics
+
+  _ = "{problem}"
 }

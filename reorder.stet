@@ -15,7 +15,7 @@ part proofs/storage
 part proofs/orbits
 part proofs/slots, proofs/undoing
 
-must not panic
+must only panic explicitly
 
 // These two limits leave room in an Int for a position plus a few shifts.
 pub const max_shift = 1 << 60

@@ -1,6 +1,7 @@
 #!/bin/sh
 # Runs README.md's example as a user would, in a new project that adds this package. The example
-# has to print what the comments beside its `Console.print` calls say.
+# has to be releasable, which proves the package's claims again for its item type, and then has to
+# print what the comments beside its `Console.print` calls say.
 set -eu
 
 package=$(pwd)
@@ -15,5 +16,6 @@ sed -n '/^```stet$/,/^```$/p' "$package/README.md" | sed '/^```/d' > src/main.st
 sed -n 's|.*Console\.print(.*) *// ||p' src/main.stet > ../expected
 test -s ../expected
 
-stet run src/main.stet > ../printed
+stet release
+out/main > ../printed
 diff ../expected ../printed
