@@ -64,6 +64,7 @@ pub fn Reorderer.undoing(pattern: Pattern) -> Reorderer<T> fails Problem {
     pattern.shifts.max() == result.schedule.delay - pattern.delay()
   }
 
+  claim if succeeds { result.slots.size == pattern.runnable().inverse().storage() }
   claim fails == any shift in pattern.shifts { shift + pattern.delay() > max_shift }
   claim succeeds or fails Problem.shift_too_large(_)
 

@@ -84,6 +84,12 @@ test "cycles with many orbits, long waits or no waits run on time, and are resto
   expect_restored(pattern)
 }
 
+test "undoing can take more storage than the pattern does" {
+  pattern = delay_lines([0, 0, 0, 10])
+  expect pattern.storage() == 10 and pattern.runnable().inverse().storage() == 30
+  expect Reorderer<Int>.undoing(pattern).slots.size == 30
+}
+
 test "undoing is refused if an item would wait too long" {
   expect Reorderer<Int>.undoing(from_shifts([max_shift, -max_shift])) fails :shift_too_large(0)
 }
