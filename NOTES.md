@@ -20,6 +20,10 @@
 5. The reported period is the shortest, and finding it changes no item's move.
 6. The reported storage is enough to run the pattern without losing an item, and no less would do.
 7. No two neighbors end up closer than the reported spread, and some two end up that close.
+8. A pattern that's built from a block or from delay lines makes the moves that README.md describes.
+9. A `Reorderer` gives out each item once, on the tick that it's due, and `undoing` restores the
+   stream.
+10. No call panics if its arguments fit their types.
 
 ## Other rules
 - A collision is reported with two positions that are 0 or more, the earlier first. The second may

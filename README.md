@@ -64,17 +64,25 @@ A pattern takes 8 bytes for each item of its period, and calls take time roughly
 ## What's proved
 - No pattern sends two items to the same position, however it was made.
 - `from_shifts` moves every item by the amount that was given. It refuses a cycle only if it's empty, has too large a shift or collides, and the pair that it reports does collide.
-- `block`, `transpose`, `delay_lines` and `convolutional` make the moves described above, at every position of the stream. `block` refuses just what `from_shifts` would, and the pair that it reports does collide. `transpose` refuses just a block of more than `max_period` or 2^60 items. The other two refuse just too large a shift, or a list of no lines.
+- `block`, `transpose`, `delay_lines` and `convolutional` make the moves described above, at every position of the stream. `block` refuses only an empty list, too large a shift or a pair that does collide. `transpose` refuses only a block of more than `max_period` or 2^60 items. The other two refuse only too large a shift, or a list of no lines.
 - A pattern followed by its inverse leaves every position unchanged, and so does the other order. `a.then(a.inverse())` is never refused, and is the identity.
 - `a.then(b)` moves every item as `a` and then `b` would. It's refused only for too large a shift, or for `max_period`.
 - The period is the shortest, and patterns that move every item alike are equal.
 - Under the reported delay no item leaves before it arrives, and under any smaller one that's 0 or more, some item would. `runnable` adds just that delay.
 - At every tick of an endless stream, exactly `storage()` items are waiting.
-- A `Reorderer` has exactly `storage()` slots. On each tick it gives out the item that's due, or a gap if none is, so it never loses, repeats or invents one. `is_empty` is true just when every item that went in has come out.
-- `Reorderer.undoing(pattern)` restores the stream, gaps included, late by the longest that any item waits. It's refused just if that's over 2^60 ticks. A loop like the example's ends, with every item back once and in order.
-- No call panics if its arguments are in range. That doesn't cover running out of memory.
 - No two neighbors end up closer than the reported spread, and some two end up that close.
+- `Reorderer.new(pattern)` has exactly `storage()` slots. On each tick it gives out the item that's due, or a gap if none is, so it never loses, repeats or invents one. `is_empty` is true just when every item that went in has come out.
+- `Reorderer.undoing(pattern)` restores the stream, gaps included, late by the longest that any item waits. It's refused only if that's over 2^60 ticks, and takes the storage given above. A loop like the example's ends, with every item back once and in order.
+- No call panics if its arguments are in range.
+
+The proofs stop here:
+- They don't cover running out of memory.
+- A `Reorderer` is proved one item type at a time. proved.stet does that for numbers, texts, lists, optionals and records. The laws that a stream comes back whole and that no call panics use `Int` items.
+- Restoring a stream needs the receiver to get every one of the sender's results, gaps included, from the first tick on.
+
+At run time, a `Position`, `Count` or `Reach` that you pass is checked to be in range. `step` also still checks its slot number, though that check is proved never to fail.
 
 ## What's only tested
 - The example above. test/readme.sh releases it in a new project, runs it, and compares what it prints with its comments.
+- The wording of a `Problem`.
 - Speed. test/large.stet runs periods of 9 million items, and streams of 20 million.
