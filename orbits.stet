@@ -35,6 +35,7 @@ fn share_out(pattern: Pattern, slot_count: Size) -> List<Rotation> {
     orbit.clear()
     var phase = first
     while not is_placed[phase] {
+      // Earlier orbits are left alone, and this one can only close at `first`.
       invariant is_tracing(schedule, before, Progress { is_placed, rotations, used }, first, phase)
       invariant used == placed_slots(schedule, is_placed, period)
       invariant every member in orbit { member < period and not before.is_placed[member] }

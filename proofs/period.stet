@@ -112,6 +112,7 @@ proof fn first_cycle_is_a_pattern(shifts: [Int], period: Int) {
   // If the first cycle repeated sooner, so would the whole list.
   prove every step in 1..period { not repeats_every(cycle, step) } by {
     if repeats_every(cycle, step) {
+      // The two move every item alike.
       prove every item in 0..shifts.size {
         moved(shifts, item + step) == moved(shifts, item) + step
       }
