@@ -98,3 +98,12 @@ test "the builders refuse empty cycles, and shifts that are too large" {
   expect convolutional(2, max_shift) fails :shift_too_large(1)
   expect convolutional(3, Int.max_value()) fails :shift_too_large(2)
 }
+
+test "too many delay lines are refused, and don't use up memory first" {
+  expect convolutional(1 << 40, 1) fails :shift_too_large(_)
+}
+
+test "a huge interleaver that moves nothing is the identity" {
+  expect convolutional(1 << 40, 0) == identity()
+  expect transpose(1, 1 << 40) == identity() and transpose(1 << 40, 1) == identity()
+}
