@@ -107,3 +107,33 @@ test "a huge interleaver that moves nothing is the identity" {
   expect convolutional(1 << 40, 0) == identity()
   expect transpose(1, 1 << 40) == identity() and transpose(1 << 40, 1) == identity()
 }
+
+// Running out of memory breaks no claim, so these two try counts of every size. They leave out only
+// the calls whose answer is a long cycle, which does need its memory.
+type Bits = Int where 0 <= it <= 60
+
+const longest_built = 1 << 12
+
+test "any number of lanes needs memory only for the answer" (bits: Bits, step: Int) {
+  lanes = max(1, (1 << bits) - each(0, 1))
+  longest_line = (lanes - 1).checked_mul(step)
+  widest = longest_line?.checked_mul(lanes) else Int.max_value()
+  if Shift.of(widest) is none {
+    expect convolutional(lanes, step) fails :shift_too_large(_)
+  } else if widest == 0 {
+    expect convolutional(lanes, step) == identity()
+  } else if lanes <= longest_built {
+    expect convolutional(lanes, step).period() == lanes
+  }
+}
+
+test "any size of table needs memory only for the answer" (row_bits: Bits, column_bits: Bits) {
+  (rows, columns) = (1 << row_bits, 1 << column_bits)
+  if row_bits + column_bits > 60 {
+    expect transpose(rows, columns) fails :period_too_long(max_shift)
+  } else if rows == 1 or columns == 1 {
+    expect transpose(rows, columns) == identity()
+  } else if rows * columns <= longest_built {
+    expect transpose(rows, columns).period() == rows * columns
+  }
+}
