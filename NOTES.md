@@ -24,11 +24,14 @@
 9. A `Reorderer` gives out each item once, on the tick that it's due, and `undoing` restores the
    stream.
 10. No call panics if its arguments fit their types.
+11. `transpose` and `convolutional` take memory only in proportion to the pattern that they return,
+    so a refusal or the identity comes back however large the counts are.
 
 ## Other rules
 - A collision is reported with two positions that are 0 or more, the earlier first. The second may
   be in a later cycle than the first. If there are several collisions, only one is reported.
-- A shift that's too large is reported before any collision.
+- A shift that's too large is reported before any collision. `convolutional` names its last lane,
+  which moves furthest.
 - `max_period` limits the least common multiple of the two periods in `then`, and rows times columns
   in `transpose`, even if the result's shortest period would be less. For `transpose`, a limit over
   2^60 counts as 2^60.

@@ -74,6 +74,7 @@ pub fn transpose(rows: Count, columns: Count, max_period: Int = max_shift) -> Pa
 
   limit = min(max_period, max_shift)
   if rows > limit / columns { fail :period_too_long(limit) }
+  if rows == 1 or columns == 1 { return identity() }
   size = rows * columns
   var shifts = List<Shift>()
   shifts.reserve(size)
@@ -131,11 +132,10 @@ pub fn convolutional(lanes: Count, step: Int) -> Pattern fails Problem {
     fails Problem.shift_too_large(lane) and 0 <= lane < lanes and is_too_far(lane * step * lanes)
   }
 
-  var lengths = List<Int>()
-  lengths.reserve(lanes)
-  for lane in 0..lanes {
-    lengths.push(lane.checked_mul(step) else fail :shift_too_large(lane))
-  }
-
-  delay_lines(lengths)
+  // There may be too many lanes to list, so the answers that need no list come first.
+  if lanes == 1 or step == 0 { return identity() }
+  last = lanes - 1
+  max_step = max_shift / lanes / last
+  if step < -max_step or step > max_step { fail :shift_too_large(last) }
+  delay_lines(List.filled_by(lanes, lane => lane * step))
 }
