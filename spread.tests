@@ -28,3 +28,8 @@ test "the spread is the least that a search finds" (moves: Moves, reach: SmallRe
   shifts = plain.shifts_of(moves)
   expect from_shifts(shifts).spread(reach) == plain.spread(shifts, reach)
 }
+
+test "a long reach is quick on a short cycle, however far its items move" {
+  // The two lanes end up 2^41 apart, so within this reach only a lane's own items stay close.
+  expect convolutional(2, 1 << 40).spread(1 << 40) == 2
+}
