@@ -70,3 +70,23 @@ pub fn spread(shifts: [Int], reach: Int) -> Int {
 
   closest
 }
+
+// This is right for shifts and reaches of any size, and quick if the cycle is short. Item `b` moves
+// one cycle further with each repeat, so the one that ends up closest to item `a` is its first or
+// last repeat within reach, or one of the two on either side of `a`'s destination.
+pub fn far_spread(shifts: [Int], reach: Int) -> Int {
+  size = shifts.size
+  var closest = Int.max_value()
+  for a in 0..size {
+    for b in a + 1..=a + min(size, reach) {
+      apart = destination(shifts, b) - destination(shifts, a)
+      last = (reach - (b - a)) / size
+      crossing = (-apart).floor_div(size)
+      for repeat in [0, last, crossing, crossing + 1] {
+        if 0 <= repeat <= last { closest = min(closest, (apart + repeat * size).abs()) }
+      }
+    }
+  }
+
+  closest
+}

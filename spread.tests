@@ -1,6 +1,7 @@
 import ./plain { Moves }
 
 type SmallReach = Int where 1 <= it <= 15
+type Bits = Int where 0 <= it <= 54
 
 test "delays and reversals leave neighbors together" {
   expect from_shifts(each([0], [9], [3, 1, -1, -3])).spread() == 1
@@ -27,9 +28,27 @@ test "the spread of the widest shifts doesn't overflow" {
 test "the spread is the least that a search finds" (moves: Moves, reach: SmallReach) {
   shifts = plain.shifts_of(moves)
   expect from_shifts(shifts).spread(reach) == plain.spread(shifts, reach)
+  expect plain.far_spread(shifts, reach) == plain.spread(shifts, reach)
 }
 
 test "a long reach is quick on a short cycle, however far its items move" {
   // The two lanes end up 2^41 apart, so within this reach only a lane's own items stay close.
   expect convolutional(2, 1 << 40).spread(1 << 40) == 2
+}
+
+test "the spread comes back for shifts and reaches of any size" (moves: Moves, bits: Bits) {
+  cycles = 1 << bits
+  shifts = plain.shifts_of(moves)
+  far = List.filled_by(shifts.size, item => shifts[item] + item * cycles * shifts.size)
+  pattern = from_shifts(far)
+
+  // Items of different lanes first come close at about a multiple of `cycles` periods.
+  for lanes_apart in 0..=shifts.size {
+    for offset in -30..=30 {
+      reach = Reach.of(lanes_apart * cycles * shifts.size + offset) else continue
+      expect pattern.spread(reach) == plain.far_spread(far, reach)
+    }
+  }
+
+  expect pattern.spread(max_shift) == 1
 }
