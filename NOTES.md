@@ -26,6 +26,7 @@
 10. No call panics if its arguments fit their types.
 11. `transpose` and `convolutional` take memory only in proportion to the pattern that they return,
     so a refusal or the identity comes back however large the counts are.
+12. The time that `spread` takes is limited by the period, however long the reach.
 
 ## Other rules
 - A collision is reported with two positions that are 0 or more, the earlier first. The second may

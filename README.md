@@ -59,7 +59,7 @@ A `Reorderer` runs a pattern in `storage()` slots, and takes constant time for e
 ## Sizes
 A shift can be up to ±2^60, and a larger one is refused with a `Problem`. A position can be up to ±2^62, and a number of rows, columns or lanes, or a reach, is from 1 to 2^60. Passing one that's out of range panics, so test outside input with `Position.of`, `Count.of` or `Reach.of`. `transpose` refuses a block of more than 2^60 items with a `Problem`.
 
-A pattern takes 8 bytes for each item of its period, and calls take time roughly in proportion to that, times the reach for `spread`. `then` works through the least common multiple of the two periods, which can be as large as their product. Nothing limits memory unless you do: call `a.then(b, max_period: n)` or `transpose(rows, columns, max_period: n)` to have a longer cycle refused, limit the lanes of `convolutional`, and look at `storage()` before you make a `Reorderer`. `Reorderer.undoing(pattern)` takes `pattern.runnable().inverse().storage()` slots, which can be many times more. Running out of memory stops the program, and a size can be in range and still do that.
+A pattern takes 8 bytes for each item of its period, and calls take time roughly in proportion to that. For `spread`, multiply by the reach or the period, whichever is less. `then` works through the least common multiple of the two periods, which can be as large as their product. Nothing limits memory unless you do: call `a.then(b, max_period: n)` or `transpose(rows, columns, max_period: n)` to have a longer cycle refused, limit the lanes of `convolutional`, and look at `storage()` before you make a `Reorderer`. `Reorderer.undoing(pattern)` takes `pattern.runnable().inverse().storage()` slots, which can be many times more. Running out of memory stops the program, and a size can be in range and still do that.
 
 ## What's proved
 - No pattern sends two items to the same position, however it was made.

@@ -12,6 +12,7 @@ part proofs/period
 part proofs/blocks
 part proofs/algebra
 part proofs/storage
+part proofs/spread
 part proofs/orbits
 part proofs/slots, proofs/undoing
 

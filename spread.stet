@@ -13,7 +13,7 @@ spec fn gap(shifts: [Int], position: Int, distance: Int) -> Int {
 
 // Returns the closest that two neighbors end up, so a burst of errors that's this long can hit only
 // one of them. By default, neighbors are next to each other. This takes time in proportion to the
-// period times the reach.
+// period, times the reach or the period, whichever is less.
 pub fn Pattern.spread(self, reach: Reach = 1) -> Int {
   claim result >= 1
   claim every distance in 1..=reach {
@@ -34,20 +34,45 @@ pub fn Pattern.spread(self, reach: Reach = 1) -> Int {
       any item in 0..@period() { gap(@shifts, item, done) == closest }
     }
 
-    if closest == 1 {
-      prove every further in 1..=reach {
-        every item in 0..@period() { gap(@shifts, item, further) >= 1 }
-      } by {
-        stays_apart(@shifts, item, item + further)
-      }
-
-      return 1
-    }
-
+    // Once there are fewer gaps left to try than distances, try the gaps. That keeps a long reach
+    // quick, since items that start a period apart end up a period apart.
+    if closest - 1 <= reach - distance { return @narrowest_gap(reach, closest) }
     closest = min(closest, @closest_at(distance))
   }
 
   closest
+}
+
+// Returns the narrowest gap that two neighbors end up with, or `limit` if none is narrower. Items
+// that end up some width apart are the ones that start that far apart in the inverse.
+fn Pattern.narrowest_gap(self, reach: Reach, limit: Reach) -> Int {
+  claim 1 <= result <= limit
+  claim every distance in 1..=reach {
+    every item in 0..@period() { gap(@shifts, item, distance) >= result }
+  }
+
+  claim result == limit or any distance in 1..=reach {
+    any item in 0..@period() { gap(@shifts, item, distance) == result }
+  }
+
+  prove every distance in 1..=reach {
+    every item in 0..@period() { gap(@shifts, item, distance) >= 1 }
+  } by {
+    stays_apart(@shifts, item, item + distance)
+  }
+
+  if limit == 1 { return 1 }  // This saves making the inverse.
+  inverse = @inverse()
+  for width in 1..limit {
+    invariant every distance in 1..=reach {
+      every item in 0..@period() { gap(@shifts, item, distance) >= width }
+    }
+
+    proof inverse_shows_gaps(@shifts, inverse.shifts, reach, width)
+    if inverse.closest_at(width) <= reach { return width }
+  }
+
+  limit
 }
 
 // Returns the closest that two items end up if they start exactly this far apart.

@@ -52,6 +52,10 @@ fn main() {
     check(reorder.convolutional(1000, 1000).spread(999) == 999_001, "spread")
   })
 
+  timed("the spread of 10000 delay lines, with the longest reach", () => {
+    check(reorder.convolutional(10_000, 100).spread(reorder.max_shift) == 1, "spread")
+  })
+
   timed("20 million items through DVB's interleaver and back", () => {
     round_trip(reorder.convolutional(12, 17), 20_000_000)
   })
