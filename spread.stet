@@ -64,6 +64,7 @@ fn Pattern.narrowest_gap(self, reach: Reach, limit: Reach) -> Int {
   if limit == 1 { return 1 }  // This saves making the inverse.
   inverse = @inverse()
   for width in 1..limit {
+    // Every narrower gap has been ruled out, so the first that's found is the narrowest.
     invariant every distance in 1..=reach {
       every item in 0..@period() { gap(@shifts, item, distance) >= width }
     }

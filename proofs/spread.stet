@@ -37,7 +37,6 @@ proof fn inverse_shows_gaps(shifts: [Int], inverse: [Int], reach: Int, width: In
     }
   } by {
     there_and_back(shifts, inverse, item)
-    there_and_back(shifts, inverse, item + distance)
     gap_reverses(shifts, inverse, item, distance)
   }
 
@@ -49,7 +48,6 @@ proof fn inverse_shows_gaps(shifts: [Int], inverse: [Int], reach: Int, width: In
     }
   } by {
     back_and_there(shifts, inverse, other)
-    back_and_there(shifts, inverse, other + width)
     gap_reverses(inverse, shifts, other, width)
   }
 }
