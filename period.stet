@@ -94,7 +94,7 @@ pub proof fn repeats_after_its_period(pattern: Pattern, position: Int) {
 // Patterns that move every item alike are equal, however they were made.
 pub proof fn same_moves_are_equal(a: Pattern, b: Pattern) {
   require every position: Int { moved(a.shifts, position) == moved(b.shifts, position) }
-  claim a.shifts == b.shifts
+  claim a == b
 
   shares_period(a, b)
   shares_period(b, a)
