@@ -6,9 +6,14 @@
   its storage is its three balls. The other reading is `-shifts.min()`.
 - **What is "how far apart it spreads neighbors"?** We take the worst case: the smallest distance
   after reordering between two items that were next to each other, across block boundaries too.
+  So every `transpose` has a spread of 1, since a block's last item stays next to the following
+  block's first. The other reading counts only neighbors inside one cycle.
 - **What is storage?** We take it to be the items that are held between two ticks, when one item
   arrives and one leaves on each tick, at the least delay. An item that leaves on the tick of its
   arrival needs none.
+- **Should memory be limited by default?** We set no limit, so an answer that's too large for the
+  machine stops the program, as `transpose(2^30, 2^30)` and a `Reorderer` of `from_shifts([2^40])`
+  do. A default limit would give a `Problem`, but would refuse some patterns that do fit.
 
 ## Rules that must always hold
 1. A pattern that sends two items to the same position is refused, with a pair that really

@@ -54,10 +54,10 @@ demo/main.stet sends a message through several interleavers, and shows how each 
 | `storage()` | How many items are waiting between two ticks, under that delay. |
 | `spread(reach)` | The closest that two items end up if they start at most `reach` apart, which is 1 by default. |
 
-A `Reorderer` runs a pattern in `storage()` slots, and takes constant time for each item. To restore its output, use `Reorderer.undoing(pattern)`. Running the plain inverse may not do, since the sender's delay puts the stream out of step with the cycle.
+A `Reorderer` runs a pattern in `storage()` slots, plus 24 bytes for each item of its period, and takes constant time for each item. To restore its output, use `Reorderer.undoing(pattern)`. Running the plain inverse may not do, since the sender's delay puts the stream out of step with the cycle.
 
 ## Sizes
-A shift can be up to ±2^60, and a larger one is refused with a `Problem`. A position can be up to ±2^62, and a number of rows, columns or lanes, or a reach, is from 1 to 2^60. Passing one that's out of range panics, so test outside input with `Position.of`, `Count.of` or `Reach.of`. `transpose` refuses a block of more than 2^60 items with a `Problem`.
+A shift can be up to ±2^60, and a larger one is refused with a `Problem`. A position can be up to ±2^62, and a number of rows, columns or lanes, or a reach, is from 1 to 2^60. Passing one that's out of range panics, so test outside input with `Position.of`, `Count.of` or `Reach.of`. A destination can be out of a position's range by as much as its shift. `transpose` refuses a block of more than 2^60 items with a `Problem`.
 
 A pattern takes 8 bytes for each item of its period, and calls take time roughly in proportion to that. For `spread`, multiply by the reach or the period, whichever is less. `then` works through the least common multiple of the two periods, which can be as large as their product. Nothing limits memory unless you do: call `a.then(b, max_period: n)` or `transpose(rows, columns, max_period: n)` to have a longer cycle refused, limit the lanes of `convolutional`, and look at `storage()` before you make a `Reorderer`. `Reorderer.undoing(pattern)` takes `pattern.runnable().inverse().storage()` slots, which can be many times more. Running out of memory stops the program, and a size can be in range and still do that.
 
@@ -77,12 +77,12 @@ A pattern takes 8 bytes for each item of its period, and calls take time roughly
 
 The proofs stop here:
 - They don't cover running out of memory.
-- A `Reorderer` is proved one item type at a time. proved.stet does that for numbers, texts, lists, optionals and records. The laws that a stream comes back whole and that no call panics use `Int` items.
-- Restoring a stream needs the receiver to get every one of the sender's results, gaps included, from the first tick on.
+- A `Reorderer` is proved one item type at a time. proved.stet does that for `Int`, `F64`, `Text`, `Int?`, `List<u8>` and two sample records. Your own type runs the same code, but an ordinary release doesn't prove it again. The laws that a stream comes back whole and that no call panics use `Int` items.
+- Restoring a stream needs the receiver to get every one of the sender's results, gaps included, from the first tick on. If one is left out, items come back in the wrong order, and nothing reports it.
 
-At run time, a `Position`, `Count` or `Reach` that you pass is checked to be in range. `step` also still checks its slot number, though that check is proved never to fail.
+At run time, a `Position`, `Count` or `Reach` that you pass is checked to be in range. A `Reorderer` also keeps a few checks that are proved never to fail. Because of those, `must not panic` rejects code that uses one. Write `must only panic explicitly`, or `claim never panics` on your own function.
 
 ## What's only tested
 - The example above. test/readme.sh releases it in a new project, runs it, and compares what it prints with its comments.
 - The wording of a `Problem`.
-- Speed. test/large.stet runs periods of 9 million items, and streams of 20 million.
+- Speed and memory. test/large.stet runs periods of 9 million items, and streams of 20 million.

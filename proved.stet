@@ -90,8 +90,8 @@ proof fn empty_when_all_are_back(sender: Reorderer<Int>, receiver: Reorderer<Int
 type Packet { readings: Map<Text, F64>, parts: List<Packet> }
 unique type Ticket { number: Int }
 
-// A generic type is proved again for each item type that a program gives it, and a user's release
-// fails if that proof does. So this has it proved here for several kinds of item.
+// A generic type is proved for each item type separately, and a user's claims may need that proof.
+// So this has it proved here for several kinds of item.
 pub fn runs_any_item(pattern: Pattern) fails Problem {
   run_one_tick<F64>(pattern)
   run_one_tick<Text>(pattern)

@@ -1,7 +1,7 @@
 #!/bin/sh
 # Runs README.md's example as a user would, in a new project that adds this package. The example
-# has to be releasable, which proves the package's claims again for its item type, and then has to
-# print what the comments beside its `Console.print` calls say.
+# has to be releasable, and then has to print what the comments beside its `Console.print` calls
+# say.
 set -eu
 
 package=$(pwd)
