@@ -1,19 +1,7 @@
 # Notes
 
 ## Open questions
-- **Can a delay be negative?** If every item already moves later, as in the juggling pattern 5 3 1,
-  the whole pattern could run earlier. We take a delay to be 0 or more, so that pattern's is 0, and
-  its storage is its three balls. The other reading is `-shifts.min()`.
-- **What is "how far apart it spreads neighbors"?** We take the worst case: the smallest distance
-  after reordering between two items that were next to each other, across block boundaries too.
-  So every `transpose` has a spread of 1, since a block's last item stays next to the following
-  block's first. The other reading counts only neighbors inside one cycle.
-- **What is storage?** We take it to be the items that are held between two ticks, when one item
-  arrives and one leaves on each tick, at the least delay. An item that leaves on the tick of its
-  arrival needs none.
-- **Should memory be limited by default?** We set no limit, so an answer that's too large for the
-  machine stops the program, as `transpose(2^30, 2^30)` and a `Reorderer` of `from_shifts([2^40])`
-  do. A default limit would give a `Problem`, but would refuse some patterns that do fit.
+None.
 
 ## Rules that must always hold
 1. A pattern that sends two items to the same position is refused, with a pair that really
@@ -32,14 +20,29 @@
 11. `transpose` and `convolutional` take memory only in proportion to the pattern that they return,
     so a refusal or the identity comes back however large the counts are.
 12. The time that `spread` takes is limited by the period, however long the reach.
+13. No burst of the length reported as survived, wherever it falls, hits more items of any codeword
+    than the code mends, and some burst one tick longer does.
+14. The worst burst, the longest burst survived, the quiet time, the damage and the cost all agree
+    with what a running sender and receiver do, and are exact, even above 2^60.
+15. The worst burst, the longest burst survived and the quiet time are refused before any work, and
+    only if the least common multiple of the codeword's size and the period is over 2^60 or the
+    caller's limit. Their memory grows only with that size and the period. Neither their time nor
+    their memory grows with a burst's length or the size of the shifts.
+16. The time and memory that the damage takes grow only with the period and the burst's length.
+17. The latency and the receiver's storage are never refused, even where the receiver would be.
 
 ## Other rules
+- A delay is never negative, even if every item already moves later, as in 5 3 1.
+- Spread counts neighbors across blocks, so every `transpose` has a spread of 1.
+- An item that leaves on the tick of its arrival needs no storage.
 - A collision is reported with two positions that are 0 or more, the earlier first. The second may
   be in a later cycle than the first. If there are several collisions, only one is reported.
 - A shift that's too large is reported before any collision. `convolutional` names its last lane,
   which moves furthest.
 - `max_period` limits the least common multiple of the two periods in `then`, and rows times columns
-  in `transpose`, even if the result's shortest period would be less. For `transpose`, a limit over
-  2^60 counts as 2^60.
+  in `transpose`, even if the result's shortest period would be less. For `transpose` and the
+  questions about bursts, a limit over 2^60 counts as 2^60.
+- A question about bursts is refused for its limit even if the answer needs no work, as when the
+  code mends nothing or everything.
 - A delay line of negative length moves its lane earlier.
 - A `Reorderer` starts at position 0, and treats all the positions before that as gaps.
