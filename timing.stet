@@ -91,6 +91,21 @@ pub fn Pattern.storage(self) -> Int {
   total
 }
 
+// Returns the ticks from an item's entering the sender to its leaving the receiver that restores
+// the stream. Every item takes as long as the one that waits longest in the sender.
+pub fn Pattern.latency(self) -> Int {
+  var furthest = -max_shift
+  for shift in @shifts { furthest = max(furthest, shift) }
+  furthest + @delay()
+}
+
+// Returns how many items are waiting between any two ticks in the receiver that restores the
+// stream. This answers even if `Reorderer.undoing` would refuse the pattern.
+pub fn Pattern.receiver_storage(self) -> Int {
+  // One item enters the link on each tick and stays for the latency, at one end or the other.
+  @latency() - @storage()
+}
+
 // Under the reported delay, no item of the stream leaves before it arrives.
 pub proof fn delay_is_enough(pattern: Pattern, position: Int) {
   claim moved(pattern.shifts, position) + pattern.delay() >= position

@@ -39,3 +39,41 @@ test "the storage of the longest waits doesn't overflow" {
   shifts = List.filled_by(1024, item => if item == 0 { -max_shift } else { max_shift })
   expect from_shifts(shifts).storage() == 2 * max_shift / 1024 * 1023
 }
+
+fn cost(pattern: Pattern) -> (Int, Int) { (pattern.latency(), pattern.receiver_storage()) }
+
+test "well-known interleavers have their latency and receiver's storage" {
+  expect cost(convolutional(12, 17)) == (2244, 1122)
+  expect cost(transpose(16, 255)) == (7620, 3810)
+  expect cost(identity()) == (0, 0)
+}
+
+test "a receiver's storage needn't be the sender's" {
+  pattern = from_shifts([5, 3, 1])
+  expect cost(pattern) == (5, 2) and pattern.storage() == 3
+  expect cost(from_shifts([7])) == (7, 0) and cost(from_shifts([-7])) == (0, 0)
+}
+
+test "the cost is given even where the receiver is refused" {
+  widest = from_shifts([max_shift, -max_shift])
+  expect Reorderer<Int>.undoing(widest) fails :shift_too_large(_)
+  expect cost(widest) == (1 << 61, 1 << 60)
+}
+
+test "the cost is what a running sender and receiver take" (moves: Moves) {
+  pattern = from_shifts(plain.shifts_of(moves))
+  var sender = Reorderer<Int>.new(pattern), receiver = Reorderer<Int>.undoing(pattern)
+  var held = 0, most_held = 0
+  for tick in 0..200 {
+    sent = sender.step(tick)
+    if sent is not none { held += 1 }
+    if receiver.step(sent) is some(entered) {
+      expect tick - entered == pattern.latency()
+      held -= 1
+    }
+
+    most_held = max(most_held, held)
+  }
+
+  expect most_held == pattern.receiver_storage() and receiver.slots.size == most_held
+}
