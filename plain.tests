@@ -90,3 +90,24 @@ pub fn far_spread(shifts: [Int], reach: Int) -> Int {
 
   closest
 }
+
+// The answers about bursts are read from a recording of a link, which has the position of the item
+// that left the sender on each tick, or none for a gap. It has to be long enough for a whole cycle
+// of the codewords and the pattern to leave.
+pub type Recording = List<Int?>
+
+// Two bursts with `clean` ticks between them hit the same codeword just if two of its items left
+// with at least that many ticks between them.
+pub fn quiet_time(sent: Recording, codeword_size: Int) -> Int {
+  var clean = 0
+  for early in 0..sent.size {
+    a = sent[early] else continue
+    for late in early + 1..sent.size {
+      b = sent[late] else continue
+      between = late - early - 1
+      if a / codeword_size == b / codeword_size { clean = max(clean, between + 1) }
+    }
+  }
+
+  clean
+}
