@@ -8,11 +8,51 @@ part of reorder
 // The items in a codeword, or the ticks in a burst.
 pub type Length = Int where 1 <= it <= max_shift
 
+// How many items of a codeword its code can mend.
+pub type Strength = Int where 0 <= it <= max_shift
+
+// Which bursts a link survives: those up to some length, or all of them.
+pub type Survived = up_to(Int) | every_burst
+
 // Returns how many codewords go by before they and the pattern repeat together.
 fn Pattern.codewords_in_cycle(self, codeword_size: Length, max_period: Int) -> Int fails Problem {
   limit = min(max_period, max_shift)
   items = common_period(@period(), codeword_size, limit) else fail :period_too_long(limit)
   items / codeword_size
+}
+
+// Returns the destinations of a codeword's items, in the order that they leave.
+fn Pattern.leaving_order(self, codeword_size: Length, codeword: Int) -> List<Int> {
+  start = codeword * codeword_size
+  var destinations = List.filled_by(codeword_size, place => @destination(start + place))
+  destinations.sort()
+  destinations
+}
+
+// Returns the longest burst that never hits more than `mends` items of any codeword, wherever it
+// falls. It's limited by `max_period` as `quiet_time` is.
+pub fn Pattern.longest_burst_survived(
+  self,
+  codeword_size: Length,
+  mends: Strength,
+  max_period: Int = max_shift,
+) -> Survived fails Problem {
+  codewords = @codewords_in_cycle(codeword_size, max_period)
+
+  // A codeword may be too long to list, so the answers that need no list come first.
+  if mends >= codeword_size { return :every_burst }
+  if mends == 0 { return :up_to(0) }
+
+  // A burst that begins on an item has to end before the one that leaves `mends` items later.
+  var longest = Int.max_value()
+  for codeword in 0..codewords {
+    destinations = @leaving_order(codeword_size, codeword)
+    for at in 0..codeword_size - mends {
+      longest = min(longest, destinations[at + mends] - destinations[at])
+    }
+  }
+
+  :up_to(longest)
 }
 
 // Returns the fewest clean ticks between two bursts that ensure that no codeword is hit by both.

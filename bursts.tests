@@ -23,12 +23,52 @@ test "the quiet time is what a running sender needs" (moves: Moves, size: SmallS
   expect pattern.quiet_time(size) == plain.quiet_time(record(pattern), size)
 }
 
+test "well-known interleavers survive the bursts that they're known for" {
+  expect convolutional(12, 17).longest_burst_survived(204, 8) == :up_to(96)
+  expect transpose(16, 255).longest_burst_survived(255, 16) == :up_to(256)
+  expect identity().longest_burst_survived(255, 16) == :up_to(16)
+}
+
+test "a codeword that lies across two blocks limits the burst that's survived" {
+  expect transpose(3, 3).longest_burst_survived(2, 1) == :up_to(1)
+}
+
+test "a code that mends nothing survives no burst, and one that mends everything survives all" {
+  size = each(1, 255, max_shift)
+  expect identity().longest_burst_survived(size, 0) == :up_to(0)
+  expect identity().longest_burst_survived(size, each(size, max_shift)) == :every_burst
+}
+
+test "the burst that's survived can be over 2^60" {
+  expect from_shifts([max_shift, -max_shift]).longest_burst_survived(2, 1) == :up_to((1 << 61) - 1)
+}
+
+test "a running sender survives the reported burst, and no longer one" (
+  moves: Moves,
+  size: SmallSize,
+) {
+  pattern = from_shifts(plain.shifts_of(moves))
+  sent = record(pattern)
+  for mends in 0..=size {
+    match pattern.longest_burst_survived(size, mends) {
+      :up_to(length) => {
+        expect plain.most_hit(sent, size, length) <= mends
+        expect plain.most_hit(sent, size, length + 1) > mends
+      }
+      :every_burst => expect plain.most_hit(sent, size, sent.size) <= mends
+    }
+  }
+}
+
 test "a question is refused if its cycle is over the caller's limit" {
   pattern = transpose(3, 3)
   expect pattern.quiet_time(2, max_period: 18) == 5
+  expect pattern.longest_burst_survived(2, 1, max_period: 18) == :up_to(1)
+  expect pattern.longest_burst_survived(2, 2, max_period: 18) == :every_burst
 
   limit = each(17, 0, Int.min_value())
   expect pattern.quiet_time(2, max_period: limit) fails :period_too_long(limit)
+  expect pattern.longest_burst_survived(2, each(0, 1, 2), limit) fails :period_too_long(limit)
 }
 
 test "a question is refused at once if its cycle is over 2^60, whatever the caller's limit" {
@@ -36,4 +76,5 @@ test "a question is refused at once if its cycle is over 2^60, whatever the call
   size = each(max_shift, max_shift / 8)  // Only the first makes a cycle that's too long for an Int.
   expect pattern.quiet_time(size) fails :period_too_long(max_shift)
   expect pattern.quiet_time(size, max_period: Int.max_value()) fails :period_too_long(max_shift)
+  expect pattern.longest_burst_survived(size, each(0, 1, size)) fails :period_too_long(max_shift)
 }

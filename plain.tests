@@ -96,6 +96,22 @@ pub fn far_spread(shifts: [Int], reach: Int) -> Int {
 // of the codewords and the pattern to leave.
 pub type Recording = List<Int?>
 
+// The most items of one codeword that a burst of this length hits, wherever it falls.
+pub fn most_hit(sent: Recording, codeword_size: Int, length: Int) -> Int {
+  var most = 0
+  for first_tick in 0..sent.size {
+    var hits = List.filled(sent.size, 0)
+    for slot in sent[first_tick..].first_items(length) {
+      item = slot else continue
+      hits[item / codeword_size] += 1
+    }
+
+    most = max(most, hits.max() else 0)
+  }
+
+  most
+}
+
 // Two bursts with `clean` ticks between them hit the same codeword just if two of its items left
 // with at least that many ticks between them.
 pub fn quiet_time(sent: Recording, codeword_size: Int) -> Int {
