@@ -14,6 +14,9 @@ pub type Strength = Int where 0 <= it <= max_shift
 // Which bursts a link survives: those up to some length, or all of them.
 pub type Survived = up_to(Int) | every_burst
 
+// The burst that begins at `first_tick` hits `hits` items of `codeword`.
+pub data WorstBurst { hits: Int, codeword: Int, first_tick: Int }
+
 // Returns how many codewords go by before they and the pattern repeat together.
 fn Pattern.codewords_in_cycle(self, codeword_size: Length, max_period: Int) -> Int fails Problem {
   limit = min(max_period, max_shift)
@@ -27,6 +30,31 @@ fn Pattern.leaving_order(self, codeword_size: Length, codeword: Int) -> List<Int
   var destinations = List.filled_by(codeword_size, place => @destination(start + place))
   destinations.sort()
   destinations
+}
+
+// Returns the most items of one codeword that a burst of this length can hit, wherever it falls.
+// The example is the lowest codeword, from 0, that can be hit so hard, and the earliest such burst
+// that begins on one of its items. It's limited by `max_period` as `quiet_time` is.
+pub fn Pattern.worst_burst(
+  self,
+  codeword_size: Length,
+  length: Length,
+  max_period: Int = max_shift,
+) -> WorstBurst fails Problem {
+  codewords = @codewords_in_cycle(codeword_size, max_period)
+  delay = @delay()
+  var worst = WorstBurst { hits: 0, codeword: 0, first_tick: 0 }
+  for codeword in 0..codewords {
+    destinations = @leaving_order(codeword_size, codeword)
+    for at, first in destinations {
+      // Only a burst that hits one more item replaces the worst so far, so the earliest wins a tie.
+      while at + worst.hits < codeword_size and destinations[at + worst.hits] - first < length {
+        worst = WorstBurst { hits: worst.hits + 1, codeword, first_tick: first + delay }
+      }
+    }
+  }
+
+  worst
 }
 
 // Returns the longest burst that never hits more than `mends` items of any codeword, wherever it

@@ -112,6 +112,20 @@ pub fn most_hit(sent: Recording, codeword_size: Int, length: Int) -> Int {
   most
 }
 
+// The lowest codeword of which a burst of this length hits `hits` items, and the first tick of the
+// earliest such burst that begins on one of its items.
+pub fn first_burst(sent: Recording, codeword_size: Int, length: Int, hits: Int) -> (Int, Int)? {
+  for codeword in 0..sent.size {
+    is_member = sent.map(slot => slot is some(item) and item / codeword_size == codeword)
+    for first_tick in 0..sent.size {
+      burst = is_member[first_tick..].first_items(length)
+      if burst[0] and burst.count(is_hit => is_hit) == hits { return (codeword, first_tick) }
+    }
+  }
+
+  none
+}
+
 // Two bursts with `clean` ticks between them hit the same codeword just if two of its items left
 // with at least that many ticks between them.
 pub fn quiet_time(sent: Recording, codeword_size: Int) -> Int {
