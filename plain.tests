@@ -141,3 +141,26 @@ pub fn quiet_time(sent: Recording, codeword_size: Int) -> Int {
 
   clean
 }
+
+// Each codeword that a burst hits, with the places hit. This looks at the stream before position 0
+// too, which no recording shows.
+pub fn damage(
+  shifts: [Int],
+  codeword_size: Int,
+  first_tick: Int,
+  length: Int,
+) -> List<(Int, List<Int>)> {
+  ticks = delay(shifts)
+  var found = List<(Int, List<Int>)>()
+  for codeword in -stretch..stretch {
+    var places = List<Int>()
+    for place in 0..codeword_size {
+      leaves = destination(shifts, codeword * codeword_size + place) + ticks
+      if first_tick <= leaves < first_tick + length { places.push(place) }
+    }
+
+    if not places.is_empty() { found.push((codeword, places)) }
+  }
+
+  found
+}
