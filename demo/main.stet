@@ -7,6 +7,10 @@ const message = "the quick brown fox jumps over the lazy dog"
 const burst_start = 20
 const burst_size = 4
 
+// A small code, which mends one item in each codeword of five.
+const codeword_size = 5
+const mends = 1
+
 // Returns the message as the receiver sees it, with an underscore for each letter that was lost.
 fn transmit(pattern: Pattern) -> Text {
   var sender = Reorderer<Char>.new(pattern), receiver = Reorderer<Char>.undoing(pattern)
@@ -26,6 +30,16 @@ fn show(name: Str, pattern: Pattern) {
   Console.print(
     "  period {pattern.period()}, delay {pattern.delay()}, storage {pattern.storage()}, "
       + "spread {pattern.spread()}"
+  )
+
+  survived = match pattern.longest_burst_survived(codeword_size, mends) {
+    :up_to(length) => "a burst of {length}"
+    :every_burst => "every burst"
+  }
+
+  Console.print(
+    "  latency {pattern.latency()}, and a code that mends {mends} in {codeword_size} "
+      + "survives {survived}"
   )
 
   Console.print("  {transmit(pattern)}")

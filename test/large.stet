@@ -63,4 +63,27 @@ fn main() {
   timed("20 million items through a block of a million and back", () => {
     round_trip(reorder.transpose(1000, 1000), 20_000_000)
   })
+
+  timed("the bursts that a block of a million survives, with codewords that fit it", () => {
+    check(reorder.transpose(1000, 1000).longest_burst_survived(1000, 10) == :up_to(10_000), "burst")
+  })
+
+  // These codewords and the block repeat together after 51 million items.
+  timed("the bursts that a block of a million survives, with codewords that don't", () => {
+    check(reorder.transpose(1000, 1000).longest_burst_survived(255, 16) == :up_to(15_001), "burst")
+  })
+
+  timed("the worst burst and the quiet time of the same", () => {
+    pattern = reorder.transpose(1000, 1000)
+    check(pattern.worst_burst(255, 15_002).hits == 17, "worst burst")
+
+    // Some codeword has a row's end, in the last column, and the next row's start, in the first.
+    check(pattern.quiet_time(255) == 999 * 1000 - 1, "quiet time")
+  })
+
+  timed("the damage of a burst of 9 million ticks", () => {
+    pattern = reorder.transpose(3000, 3000)
+    damage = pattern.damage(3000, pattern.delay(), 9_000_000)
+    check(damage.size == 3000 and damage.all(erasures => erasures.places.size == 3000), "damage")
+  })
 }
