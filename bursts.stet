@@ -19,6 +19,8 @@ pub data WorstBurst { hits: Int, codeword: Int, first_tick: Int }
 
 // Returns how many codewords go by before they and the pattern repeat together.
 fn Pattern.codewords_in_cycle(self, codeword_size: Length, max_period: Int) -> Int fails Problem {
+  claim if succeeds { result > 0 and result * codeword_size <= max_shift }
+
   limit = min(max_period, max_shift)
   items = common_period(@period(), codeword_size, limit) else fail :period_too_long(limit)
   items / codeword_size
@@ -26,6 +28,8 @@ fn Pattern.codewords_in_cycle(self, codeword_size: Length, max_period: Int) -> I
 
 // Returns the destinations of a codeword's items, in the order that they leave.
 fn Pattern.leaving_order(self, codeword_size: Length, codeword: Int) -> List<Int> {
+  proved require 0 <= codeword * codeword_size <= max_shift
+
   start = codeword * codeword_size
   var destinations = List.filled_by(codeword_size, place => @destination(start + place))
   destinations.sort()
@@ -100,6 +104,8 @@ pub fn Pattern.quiet_time(self, codeword_size: Length, max_period: Int = max_shi
 
 // Returns the ticks from a codeword's first departure to its last.
 fn Pattern.span(self, codeword_size: Length, codeword: Int) -> Int {
+  proved require 0 <= codeword * codeword_size <= max_shift
+
   start = codeword * codeword_size
   var first = @destination(start), last = first
   for item in start + 1..start + codeword_size {

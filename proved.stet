@@ -1,6 +1,6 @@
 // Laws that take several calls. This file is only here for its proofs, and users can't import it.
 
-import ./reorder { Count, Pattern, Position, Problem, Reach, Reorderer, moved }
+import ./reorder { Count, Length, Pattern, Position, Problem, Reach, Reorderer, Strength, moved }
 
 // Composing a pattern with its inverse is never refused, and gives the identity.
 pub fn then_inverse(pattern: Pattern) -> Pattern {
@@ -107,7 +107,7 @@ fn run_one_tick<T: Owned>(pattern: Pattern) fails Problem {
   _ = receiver.is_empty()
 }
 
-// No call panics if its arguments fit their types. So `Position.of`, `Count.of` and `Reach.of` are
+// No call panics if its arguments fit their types. So `Position.of`, `Count.of` and the like are
 // all the tests that outside input needs, and a `require` that's added later would break this.
 pub fn builders_never_panic(list: [Int], rows: Count, columns: Count, number: Int) {
   claim never panics
@@ -126,6 +126,23 @@ pub fn patterns_never_panic(a: Pattern, b: Pattern, position: Position, reach: R
   _ = (a.destination(position), a.period(), a.delay(), a.storage(), a.spread(reach), a.inverse())
   _ = a.then(b, max_period: limit) catch _ {}
   _ = a.runnable() catch _ {}
+}
+
+pub fn links_never_panic(
+  pattern: Pattern,
+  codeword_size: Length,
+  mends: Strength,
+  first_tick: Position,
+  length: Length,
+  limit: Int,
+) {
+  claim never panics
+
+  _ = pattern.worst_burst(codeword_size, length, max_period: limit) catch _ {}
+  _ = pattern.longest_burst_survived(codeword_size, mends, max_period: limit) catch _ {}
+  _ = pattern.quiet_time(codeword_size, max_period: limit) catch _ {}
+  _ = pattern.damage(codeword_size, first_tick, length)
+  _ = (pattern.latency(), pattern.receiver_storage())
 }
 
 pub fn reorderers_never_panic(pattern: Pattern, edit reorderer: Reorderer<Int>, item: Int?) {
