@@ -32,7 +32,7 @@ fn main() {
 }
 ```
 
-demo/main.stet sends a message through several interleavers, and shows how each scatters a burst of errors. Build it with `stet build demo/main.stet -o tmp/demo`, and run `tmp/demo`.
+demo/main.stet sends a message through several interleavers, and shows how each scatters a burst of errors, with its latency and the longest burst that a small code survives. Build it with `stet build demo/main.stet -o tmp/demo`, and run `tmp/demo`.
 
 | To make a pattern | |
 |-|-|
@@ -53,13 +53,69 @@ demo/main.stet sends a message through several interleavers, and shows how each 
 | `delay()` | The least delay, 0 or more, under which no item leaves before it arrives. |
 | `storage()` | How many items are waiting between two ticks, under that delay. |
 | `spread(reach)` | The closest that two items end up if they start at most `reach` apart, which is 1 by default. |
+| `latency()` | The ticks from an item's entering the sender to its leaving the receiver that restores the stream. |
+| `receiver_storage()` | How many items are waiting in that receiver between two ticks. |
 
 A `Reorderer` runs a pattern in `storage()` slots, plus 24 bytes for each item of its period, and takes constant time for each item. To restore its output, use `Reorderer.undoing(pattern)`. Running the plain inverse may not do, since the sender's delay puts the stream out of step with the cycle.
+
+## Choosing an interleaver for a code
+Spread doesn't say which bursts of errors your code survives, so ask that directly. The stream is cut into codewords of `n` items before it's reordered: codeword `k` is positions `k × n` to `k × n + n − 1`, which are its places 0 to `n − 1`. `k` may be negative, and `n` needn't fit the period. A burst is a run of ticks, and hits the items that leave the sender on them, each at its destination plus the delay.
+
+Suppose that your code mends 8 items in 204, and has to survive bursts of 96. Keep the interleavers that survive those, and take the one that costs least.
+
+```stet
+import streams/reorder { Pattern }
+
+fn survived(pattern: Pattern) -> Text {
+  match pattern.longest_burst_survived(204, 8) {
+    :up_to(length) => "bursts of {length}"
+    :every_burst => "every burst"
+  }
+}
+
+fn cost(pattern: Pattern) -> Text {
+  "latency {pattern.latency()}, storage {pattern.storage()} + {pattern.receiver_storage()}"
+}
+
+fn main() {
+  rows = reorder.transpose(12, 204)
+  lines = reorder.convolutional(12, 17)
+
+  // Both survive, but the delay lines cost half as much.
+  Console.print(survived(rows))   // bursts of 96
+  Console.print(survived(lines))  // bursts of 96
+  Console.print(cost(rows))       // latency 4466, storage 2233 + 2233
+  Console.print(cost(lines))      // latency 2244, storage 1122 + 1122
+
+  // That's for one burst. Two can add up in a codeword, unless this many clean ticks part them.
+  Console.print("{lines.quiet_time(204)}")  // 2447
+
+  // One tick more is too much, and these are the places that it erases.
+  worst = lines.worst_burst(204, 97)
+  damage = lines.damage(204, worst.first_tick, 97)
+  for erasures in damage.filter(hit => hit.codeword == worst.codeword) {
+    Console.print("{erasures.places}")  // [0, 12, 24, 36, 48, 60, 72, 84, 96]
+  }
+}
+```
+
+| To ask about bursts | |
+|-|-|
+| `worst_burst(n, length)` | The most `hits` that a burst of that length can make in one codeword, wherever it falls, with an example's `codeword` and `first_tick`. That's the lowest codeword, from 0, that can be hit so hard, and then the earliest such burst that begins on one of its items. |
+| `longest_burst_survived(n, mends)` | `:up_to(length)`, the longest burst that never hits more than `mends` items of any codeword. The length is 0 if `mends` is. If `mends` is `n` or more, the answer is `:every_burst`. |
+| `quiet_time(n)` | The fewest clean ticks between two bursts that ensure that no codeword is hit by both. |
+| `damage(n, first_tick, length)` | Each `codeword` that this burst hits, with the `places` hit, both in ascending order. A receiver hands these to its decoder as erasures. |
 
 ## Sizes
 A shift can be up to ±2^60, and a larger one is refused with a `Problem`. A position can be up to ±2^62, and a number of rows, columns or lanes, or a reach, is from 1 to 2^60. Passing one that's out of range panics, so test outside input with `Position.of`, `Count.of` or `Reach.of`. A destination can be out of a position's range by as much as its shift. `transpose` refuses a block of more than 2^60 items with a `Problem`.
 
-A pattern takes 8 bytes for each item of its period, and calls take time roughly in proportion to that. For `spread`, multiply by the reach or the period, whichever is less. `then` works through the least common multiple of the two periods, which can be as large as their product. Nothing limits memory unless you do: call `a.then(b, max_period: n)` or `transpose(rows, columns, max_period: n)` to have a longer cycle refused, limit the lanes of `convolutional`, and look at `storage()` before you make a `Reorderer`. `Reorderer.undoing(pattern)` takes `pattern.runnable().inverse().storage()` slots, which can be many times more. Running out of memory stops the program, and a size can be in range and still do that.
+A pattern takes 8 bytes for each item of its period, and calls take time roughly in proportion to that. For `spread`, multiply by the reach or the period, whichever is less. `then` works through the least common multiple of the two periods, which can be as large as their product. Nothing limits memory unless you do: call `a.then(b, max_period: n)` or `transpose(rows, columns, max_period: n)` to have a longer cycle refused, limit the lanes of `convolutional`, and look at `storage()` before you make a `Reorderer`. `Reorderer.undoing(pattern)` takes `pattern.receiver_storage()` slots, which can be many times more. Running out of memory stops the program, and a size can be in range and still do that.
+
+A codeword or a burst is from 1 to 2^60 long, a code mends from 0 to 2^60 items, and a first tick is any position. These panic out of range too, so test them with `Length.of`, `Strength.of` and `Position.of`. Answers are exact even above 2^60, so a burst that's survived may be too long to pass back as a `Length`.
+
+- `worst_burst`, `longest_burst_survived` and `quiet_time` work through the least common multiple of `n` and the period. They're refused with a `Problem`, before any work, if that's over 2^60 or over a `max_period` that you pass. Their time is in proportion to that multiple, and the first two also sort each codeword, which they hold at 8 bytes an item, plus room for the sort. A burst's length and the size of the shifts make no difference. `transpose(1000, 1000)` with `n` = 255 has a multiple of 51 million, and takes well under a second.
+- `damage` is never refused. Each call makes the inverse and sorts the items hit, so its time and memory grow only with the period and the burst's length.
+- `latency` and `receiver_storage` are never refused, even where `Reorderer.undoing` would be. They take time in proportion to the period, and no memory.
 
 ## What's proved
 - No pattern sends two items to the same position, however it was made.
@@ -80,9 +136,10 @@ The proofs stop here:
 - A `Reorderer` is proved one item type at a time. proved.stet does that for `Int`, `F64`, `Text`, `Int?`, `List<u8>` and two sample records. Your own type runs the same code, but an ordinary release doesn't prove it again. The laws that a stream comes back whole and that no call panics use `Int` items.
 - Restoring a stream needs the receiver to get every one of the sender's results, gaps included, from the first tick on. If one is left out, items come back in the wrong order, and nothing reports it.
 
-At run time, a `Position`, `Count` or `Reach` that you pass is checked to be in range. A `Reorderer` also keeps a few checks that are proved never to fail. Because of those, `must not panic` rejects code that uses one. Write `must only panic explicitly`, or `claim never panics` on your own function.
+At run time, a `Position`, `Count`, `Reach`, `Length` or `Strength` that you pass is checked to be in range. A `Reorderer` also keeps a few checks that are proved never to fail. Because of those, `must not panic` rejects code that uses one. Write `must only panic explicitly`, or `claim never panics` on your own function.
 
 ## What's only tested
-- The example above. test/readme.sh releases it in a new project, runs it, and compares what it prints with its comments.
+- The examples above. test/readme.sh releases each in a new project, runs it, and compares what it prints with its comments.
+- The answers about bursts, the latency and the receiver's storage, against running senders and receivers.
 - The wording of a `Problem`.
-- Speed and memory. test/large.stet runs periods of 9 million items, and streams of 20 million.
+- Speed and memory. test/large.stet runs periods of 9 million items, streams of 20 million, a burst of 9 million, and codewords that take 51 million items to repeat.

@@ -1,7 +1,6 @@
 #!/bin/sh
-# Runs README.md's example as a user would, in a new project that adds this package. The example
-# has to be releasable, and then has to print what the comments beside its `Console.print` calls
-# say.
+# Runs README.md's examples as a user would, in a new project that adds this package. Each has to
+# be releasable, and then has to print what the comments beside its `Console.print` calls say.
 set -eu
 
 package=$(pwd)
@@ -12,10 +11,15 @@ cd "$work"
 stet new user tool empty
 cd user
 stet add "$package" streams/reorder
-sed -n '/^```stet$/,/^```$/p' "$package/README.md" | sed '/^```/d' > src/main.stet
-sed -n 's|.*Console\.print(.*) *// ||p' src/main.stet > ../expected
-test -s ../expected
+awk '/^```/ { inside = /^```stet$/; count += inside; next } inside { print > ("../example" count) }' \
+  "$package/README.md"
 
-stet release
-out/main > ../printed
-diff ../expected ../printed
+for example in ../example*; do
+  cp "$example" src/main.stet
+  sed -n 's|.*Console\.print(.*) *// ||p' src/main.stet > ../expected
+  test -s ../expected
+
+  stet release
+  out/main > ../printed
+  diff ../expected ../printed
+done
