@@ -15,6 +15,7 @@ part proofs/storage
 part proofs/spread
 part proofs/orbits
 part proofs/slots, proofs/undoing
+part proofs/cost
 
 must only panic explicitly
 

@@ -65,12 +65,17 @@ pub fn Reorderer.undoing(pattern: Pattern) -> Reorderer<T> fails Problem {
   }
 
   claim if succeeds { result.slots.size == pattern.runnable().inverse().storage() }
+  claim if succeeds {
+    result.schedule.delay == pattern.latency() and result.slots.size == pattern.receiver_storage()
+  }
+
   claim fails == any shift in pattern.shifts { shift + pattern.delay() > max_shift }
   claim succeeds or fails Problem.shift_too_large(_)
 
   runnable = pattern.runnable()
   proof inverse_undoes_schedule(pattern, runnable)
   proof inverse_delay_is_longest_wait(pattern, runnable)
+  proof storages_add_up(pattern, runnable)
   Reorderer<T>.new(runnable.inverse())
 }
 

@@ -94,7 +94,9 @@ pub fn Pattern.storage(self) -> Int {
 // Returns the ticks from an item's entering the sender to its leaving the receiver that restores
 // the stream. Every item takes as long as the one that waits longest in the sender.
 pub fn Pattern.latency(self) -> Int {
-  var furthest = -max_shift
+  claim @shifts.max() == result - @delay()
+
+  var furthest = @shifts[0]
   for shift in @shifts { furthest = max(furthest, shift) }
   furthest + @delay()
 }

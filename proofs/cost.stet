@@ -1,0 +1,109 @@
+// Why a sender's and a receiver's storage add up to the latency: a pattern's storage is its average
+// wait, and each item's waits at the two ends add up to the latency.
+
+part of reorder
+
+proof fn same_members_sum_alike(a: [Int], b: [Int], value: fn(Int) -> Int) {
+  require a.size == b.size, a.all_distinct(member => member), every member in a { b.has(member) }
+  claim a.sum(value) == b.sum(value)
+  decreases a.size
+
+  if a.last() is some(last) and b.find(last) is some(at) {
+    rest = a[..a.size - 1]
+    prove every member in rest { b.without(at).has(member) }
+    same_members_sum_alike(rest, b.without(at), value)
+    sum_without(b, at, value)
+  }
+}
+
+// Each phase is landed in once, so a sum over the landings is a sum over the phases.
+proof fn landings_sum_alike(shifts: [Int], value: fn(Int) -> Int) {
+  require is_collision_free(shifts)
+
+  spec phases = range_list(0, shifts.size)
+  claim phases.sum(item => value(landing(shifts, item))) == phases.sum(value)
+
+  landings = phases.map(item => landing(shifts, item))
+  prove every member in landings { phases[member] == member }
+  same_members_sum_alike(landings, phases, value)
+}
+
+proof fn crossings_add_up(shifts: [Int], delay: Int, count: Int) {
+  require 0 <= count <= shifts.size, every shift in shifts { shift + delay >= 0 }
+  claim crossings(shifts, delay, count) * shifts.size
+      + range_list(0, count).sum(item => phase_of(landing(shifts, item) + delay, shifts.size))
+    == range_list(0, count).sum(item => item) + shifts[..count].sum() + count * delay
+  decreases count
+
+  if count > 0 {
+    item = count - 1
+    crossings_add_up(shifts, delay, item)
+    same_phase_after_adding(moved(shifts, item), landing(shifts, item), delay, shifts.size)
+  }
+}
+
+// This is the juggler's rule that the number of balls is the average throw.
+proof fn storage_is_average_wait(pattern: Pattern) {
+  claim (pattern.storage() - pattern.delay()) * pattern.period() == pattern.shifts.sum()
+
+  (period, delay) = (pattern.period(), pattern.delay())
+  crossings_add_up(pattern.shifts, delay, period)
+  landings_sum_alike(pattern.shifts, phase => phase_of(phase + delay, period))
+  turned_phases_sum_alike(period, delay)
+}
+
+proof fn turned_phases_sum_alike(period: Int, amount: Int) {
+  require period > 0
+
+  spec phases = range_list(0, period)
+  claim phases.sum(phase => phase_of(phase + amount, period)) == phases.sum(phase => phase)
+
+  turned = phases.map(phase => phase_of(phase + amount, period))
+  prove every a in 0..period {
+    every b in 0..a { turned[a] != turned[b] }
+  } by {
+    if turned[a] == turned[b] {
+      same_phase_after_adding(a + amount, b + amount, -amount, period)
+    }
+  }
+
+  prove every member in turned { phases[member] == member }
+  same_members_sum_alike(turned, phases, phase => phase)
+}
+
+proof fn inverse_negates_sum(shifts: [Int], inverse: [Int]) {
+  require is_collision_free(shifts), is_inverse(shifts, inverse)
+  claim inverse.sum() == -shifts.sum()
+
+  phases = range_list(0, shifts.size)
+  landings_sum_alike(shifts, phase => inverse.get(phase) else 0)
+  prove phases.map(phase => inverse.get(phase) else 0) == inverse
+  prove phases.map(item => inverse.get(landing(shifts, item)) else 0) == shifts.map(shift => -shift)
+  prove phases.sum(phase => inverse.get(phase) else 0) == inverse.sum()
+  prove phases.sum(item => inverse.get(landing(shifts, item)) else 0) == shifts.sum(shift => -shift)
+  sum_scaled(shifts, -1, shift => shift, shift => -shift)
+}
+
+proof fn runnable_adds_delay(pattern: Pattern, runnable: Pattern) {
+  require is_runnable_form(pattern, runnable)
+  claim runnable.shifts == pattern.shifts.map(shift => shift + pattern.delay())
+
+  prove repeats_every(runnable.shifts, pattern.period())
+  prove repeats_every(pattern.shifts, runnable.period())
+  prove runnable.period() == pattern.period()
+  prove every item, shift in pattern.shifts {
+    moved(runnable.shifts, item) == item + shift + pattern.delay()
+  }
+}
+
+proof fn storages_add_up(pattern: Pattern, runnable: Pattern) {
+  require is_runnable_form(pattern, runnable)
+  claim pattern.storage() + runnable.inverse().storage() == runnable.inverse().delay()
+
+  inverse = runnable.inverse()
+  runnable_adds_delay(pattern, runnable)
+  prove runnable.shifts.sum() == pattern.shifts.sum() + pattern.delay() * pattern.period()
+  inverse_negates_sum(runnable.shifts, inverse.shifts)
+  storage_is_average_wait(pattern)
+  storage_is_average_wait(inverse)
+}
