@@ -17,9 +17,56 @@ pub type Survived = up_to(Int) | every_burst
 // The burst that begins at `first_tick` hits `hits` items of `codeword`.
 pub data WorstBurst { hits: Int, codeword: Int, first_tick: Int }
 
+// A run of ticks, anywhere in the stream. It exists only in proofs.
+pub spec data Burst { first_tick: Int, length: Int }
+
+pub spec fn Burst.covers(self, tick: Int) -> Bool { @first_tick <= tick < @first_tick + @length }
+
+pub spec fn Burst.clean_ticks_before(self, late: Burst) -> Int {
+  late.first_tick - (@first_tick + @length)
+}
+
+// The tick at which the item at a place of a codeword leaves.
+pub spec fn Schedule.leaves(self, codeword_size: Int, codeword: Int, place: Int) -> Int {
+  @due(codeword * codeword_size + place)
+}
+
+// How many items of a codeword a burst hits.
+pub spec fn Schedule.hits(self, codeword_size: Int, codeword: Int, burst: Burst) -> Int {
+  range_list(0, codeword_size).count(place => burst.covers(@leaves(codeword_size, codeword, place)))
+}
+
+// Some two bursts with this many clean ticks between them both hit the codeword.
+pub spec fn Schedule.can_hit_twice(self, codeword_size: Int, codeword: Int, clean: Int) -> Bool {
+  any early: Burst {
+    any late: Burst {
+      early.clean_ticks_before(late) == clean
+        and @hits(codeword_size, codeword, early) > 0
+        and @hits(codeword_size, codeword, late) > 0
+    }
+  }
+}
+
+// No two items of the codeword leave more than this many ticks apart.
+spec fn Schedule.leaves_within(self, codeword_size: Int, codeword: Int, ticks: Int) -> Bool {
+  every a in 0..codeword_size {
+    every b in 0..codeword_size {
+      @leaves(codeword_size, codeword, b) - @leaves(codeword_size, codeword, a) <= ticks
+    }
+  }
+}
+
+// Whether the least common multiple of the period and the codeword's size is over either limit.
+spec fn Pattern.is_cycle_too_long(self, codeword_size: Length, max_period: Int) -> Bool {
+  @period() * (codeword_size / @period().gcd(codeword_size)) > min(max_period, max_shift)
+}
+
 // Returns how many codewords go by before they and the pattern repeat together.
 fn Pattern.codewords_in_cycle(self, codeword_size: Length, max_period: Int) -> Int fails Problem {
   claim if succeeds { result > 0 and result * codeword_size <= max_shift }
+  claim if succeeds { result * codeword_size % @period() == 0 }
+  claim fails == @is_cycle_too_long(codeword_size, max_period)
+  claim succeeds or fails Problem.period_too_long(_)
 
   limit = min(max_period, max_shift)
   items = common_period(@period(), codeword_size, limit) else fail :period_too_long(limit)
@@ -94,9 +141,32 @@ pub fn Pattern.longest_burst_survived(
 // refused if that's over `max_period`. The default is also the highest limit.
 pub fn Pattern.quiet_time(self, codeword_size: Length, max_period: Int = max_shift) -> Int
     fails Problem {
-  var widest = 0
-  for codeword in 0..@codewords_in_cycle(codeword_size, max_period) {
+  spec schedule = @schedule()
+  claim fails == @is_cycle_too_long(codeword_size, max_period)
+  claim succeeds or fails Problem.period_too_long(_)
+  claim if succeeds {
+    every codeword: Int { schedule.leaves_within(codeword_size, codeword, result) }
+  }
+
+  claim if succeeds {
+    any codeword: Int {
+      not schedule.leaves_within(codeword_size, codeword, result - 1)
+    }
+  }
+
+  codewords = @codewords_in_cycle(codeword_size, max_period)
+  var widest = @span(codeword_size, 0)
+  for codeword in 1..codewords {
+    invariant every done in 0..codeword { schedule.leaves_within(codeword_size, done, widest) }
+    invariant any done in 0..codeword {
+      not schedule.leaves_within(codeword_size, done, widest - 1)
+    }
+
     widest = max(widest, @span(codeword_size, codeword))
+  }
+
+  prove every codeword: Int { schedule.leaves_within(codeword_size, codeword, widest) } by {
+    codeword_repeats(schedule, codeword_size, codewords, codeword)
   }
 
   widest
@@ -106,13 +176,66 @@ pub fn Pattern.quiet_time(self, codeword_size: Length, max_period: Int = max_shi
 fn Pattern.span(self, codeword_size: Length, codeword: Int) -> Int {
   proved require 0 <= codeword * codeword_size <= max_shift
 
+  spec schedule = @schedule()
+  claim schedule.leaves_within(codeword_size, codeword, result)
+  claim not schedule.leaves_within(codeword_size, codeword, result - 1)
+
   start = codeword * codeword_size
   var first = @destination(start), last = first
-  for item in start + 1..start + codeword_size {
-    destination = @destination(item)
+  for place in 1..codeword_size {
+    invariant every done in 0..place {
+      first <= schedule.leaves(codeword_size, codeword, done) - schedule.delay <= last
+    }
+
+    invariant any done in 0..place {
+      schedule.leaves(codeword_size, codeword, done) - schedule.delay == first
+    }
+
+    invariant any done in 0..place {
+      schedule.leaves(codeword_size, codeword, done) - schedule.delay == last
+    }
+
+    destination = @destination(start + place)
+    prove destination == schedule.leaves(codeword_size, codeword, place) - schedule.delay
     first = min(first, destination)
     last = max(last, destination)
   }
 
   last - first
+}
+
+// No codeword is hit by both of two bursts that have the quiet time between them.
+pub proof fn quiet_time_is_enough(
+  pattern: Pattern,
+  codeword_size: Length,
+  codeword: Int,
+  early: Burst,
+  late: Burst,
+) {
+  require Int.min_value() <= codeword <= Int.max_value()
+
+  spec schedule = pattern.schedule()
+  claim if pattern.quiet_time(codeword_size) returns quiet
+      and early.clean_ticks_before(late) >= quiet {
+    schedule.hits(codeword_size, codeword, early) == 0
+      or schedule.hits(codeword_size, codeword, late) == 0
+  }
+}
+
+// With fewer clean ticks between them, some two bursts do hit the same codeword.
+pub proof fn quiet_time_is_least(pattern: Pattern, codeword_size: Length, clean: Int) {
+  spec schedule = pattern.schedule()
+  claim if pattern.quiet_time(codeword_size) returns quiet and 0 <= clean < quiet {
+    any codeword: Int { schedule.can_hit_twice(codeword_size, codeword, clean) }
+  }
+
+  prove every codeword: Int {
+    clean < 0
+      or schedule.leaves_within(codeword_size, codeword, clean)
+      or schedule.can_hit_twice(codeword_size, codeword, clean)
+  } by {
+    if clean >= 0 {
+      wide_codeword_is_hit_twice(schedule, codeword_size, codeword, clean)
+    }
+  }
 }

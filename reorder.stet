@@ -16,6 +16,7 @@ part proofs/spread
 part proofs/orbits
 part proofs/slots, proofs/undoing
 part proofs/cost
+part proofs/bursts
 
 must only panic explicitly
 
