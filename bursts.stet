@@ -36,6 +36,19 @@ pub spec fn Schedule.hits(self, codeword_size: Int, codeword: Int, burst: Burst)
   range_list(0, codeword_size).count(place => burst.covers(@leaves(codeword_size, codeword, place)))
 }
 
+// No burst of up to this length, wherever it falls, hits more than `most` items of the codeword.
+pub spec fn Schedule.hits_at_most(
+  self,
+  codeword_size: Int,
+  codeword: Int,
+  length: Int,
+  most: Int,
+) -> Bool {
+  every burst: Burst {
+    if burst.length <= length { @hits(codeword_size, codeword, burst) <= most }
+  }
+}
+
 // Some two bursts with this many clean ticks between them both hit the codeword.
 pub spec fn Schedule.can_hit_twice(self, codeword_size: Int, codeword: Int, clean: Int) -> Bool {
   any early: Burst {
@@ -76,9 +89,13 @@ fn Pattern.codewords_in_cycle(self, codeword_size: Length, max_period: Int) -> I
 // Returns the destinations of a codeword's items, in the order that they leave.
 fn Pattern.leaving_order(self, codeword_size: Length, codeword: Int) -> List<Int> {
   proved require 0 <= codeword * codeword_size <= max_shift
+  claim result.size == codeword_size
+  claim every destination in result { -max_shift <= destination <= 3 * max_shift }
+  claim is_leaving_order(@schedule(), codeword, result)
 
   start = codeword * codeword_size
   var destinations = List.filled_by(codeword_size, place => @destination(start + place))
+  prove destinations == destinations_of(@schedule(), codeword_size, codeword)
   destinations.sort()
   destinations
 }
@@ -116,22 +133,73 @@ pub fn Pattern.longest_burst_survived(
   mends: Strength,
   max_period: Int = max_shift,
 ) -> Survived fails Problem {
+  spec schedule = @schedule()
+  claim fails == @is_cycle_too_long(codeword_size, max_period)
+  claim succeeds or fails Problem.period_too_long(_)
+  claim if succeeds { (result is :every_burst) == (mends >= codeword_size) }
+  claim if succeeds and result is :up_to(length) {
+    length >= 0 and every codeword: Int {
+      schedule.hits_at_most(codeword_size, codeword, length, mends)
+    }
+  }
+
+  claim if succeeds and result is :up_to(length) {
+    any codeword: Int {
+      not schedule.hits_at_most(codeword_size, codeword, length + 1, mends)
+    }
+  }
+
   codewords = @codewords_in_cycle(codeword_size, max_period)
 
   // A codeword may be too long to list, so the answers that need no list come first.
   if mends >= codeword_size { return :every_burst }
-  if mends == 0 { return :up_to(0) }
+  if mends == 0 {
+    proof one_tick_hits(schedule, codeword_size)
+    return :up_to(0)
+  }
 
-  // A burst that begins on an item has to end before the one that leaves `mends` items later.
-  var longest = Int.max_value()
-  for codeword in 0..codewords {
-    destinations = @leaving_order(codeword_size, codeword)
-    for at in 0..codeword_size - mends {
-      longest = min(longest, destinations[at + mends] - destinations[at])
+  var longest = @longest_burst_on(codeword_size, 0, mends)
+  for codeword in 1..codewords {
+    invariant longest >= 0
+    invariant every done in 0..codeword {
+      schedule.hits_at_most(codeword_size, done, longest, mends)
     }
+
+    invariant any done in 0..codeword {
+      not schedule.hits_at_most(codeword_size, done, longest + 1, mends)
+    }
+
+    longest = min(longest, @longest_burst_on(codeword_size, codeword, mends))
+  }
+
+  prove every codeword: Int {
+    schedule.hits_at_most(codeword_size, codeword, longest, mends)
+  } by {
+    hits_repeat(schedule, codeword_size, codewords, codeword, longest, mends)
   }
 
   :up_to(longest)
+}
+
+// Returns the longest burst that never hits more than `mends` items of one codeword.
+fn Pattern.longest_burst_on(self, codeword_size: Length, codeword: Int, mends: Strength) -> Int {
+  proved require 0 <= codeword * codeword_size <= max_shift, mends < codeword_size
+  claim result >= 0 and @schedule().hits_at_most(codeword_size, codeword, result, mends)
+  claim not @schedule().hits_at_most(codeword_size, codeword, result + 1, mends)
+
+  // A burst that begins on an item has to end before the one that leaves `mends` items later.
+  order = @leaving_order(codeword_size, codeword)
+  var longest = order[mends] - order[0]
+  for at in 1..codeword_size - mends {
+    invariant every done in 0..at { order[done + mends] - order[done] >= longest }
+    invariant any done in 0..at { order[done + mends] - order[done] == longest }
+
+    longest = min(longest, order[at + mends] - order[at])
+  }
+
+  proof spacing_limits_hits(@schedule(), codeword, order, longest, mends)
+  proof spacing_limits_hits(@schedule(), codeword, order, longest + 1, mends)
+  longest
 }
 
 // Returns the fewest clean ticks between two bursts that ensure that no codeword is hit by both.
