@@ -17,6 +17,9 @@ pub type Survived = up_to(Int) | every_burst
 // The burst that begins at `first_tick` hits `hits` items of `codeword`.
 pub data WorstBurst { hits: Int, codeword: Int, first_tick: Int }
 
+// Where an item goes, if its codeword starts in the first cycle. Two of these can be subtracted.
+type Destination = Int where -max_shift <= it <= 3 * max_shift
+
 // A run of ticks, anywhere in the stream. It exists only in proofs.
 pub spec data Burst { first_tick: Int, length: Int }
 
@@ -69,6 +72,27 @@ spec fn Schedule.leaves_within(self, codeword_size: Int, codeword: Int, ticks: I
   }
 }
 
+// The example's burst hits as many items as it says. It begins on one of them, and is the earliest
+// that does.
+spec fn Schedule.is_earliest_example(
+  self,
+  codeword_size: Int,
+  length: Int,
+  example: WorstBurst,
+) -> Bool {
+  codeword = example.codeword
+  @hits(codeword_size, codeword, Burst { first_tick: example.first_tick, length }) == example.hits
+    and any place in 0..codeword_size {
+      @leaves(codeword_size, codeword, place) == example.first_tick
+    }
+    and every place in 0..codeword_size {
+      first_tick = @leaves(codeword_size, codeword, place)
+      if first_tick < example.first_tick {
+        @hits(codeword_size, codeword, Burst { first_tick, length }) < example.hits
+      }
+    }
+}
+
 // Whether the least common multiple of the period and the codeword's size is over either limit.
 spec fn Pattern.is_cycle_too_long(self, codeword_size: Length, max_period: Int) -> Bool {
   @period() * (codeword_size / @period().gcd(codeword_size)) > min(max_period, max_shift)
@@ -87,14 +111,14 @@ fn Pattern.codewords_in_cycle(self, codeword_size: Length, max_period: Int) -> I
 }
 
 // Returns the destinations of a codeword's items, in the order that they leave.
-fn Pattern.leaving_order(self, codeword_size: Length, codeword: Int) -> List<Int> {
+fn Pattern.leaving_order(self, codeword_size: Length, codeword: Int) -> List<Destination> {
   proved require 0 <= codeword * codeword_size <= max_shift
   claim result.size == codeword_size
-  claim every destination in result { -max_shift <= destination <= 3 * max_shift }
   claim is_leaving_order(@schedule(), codeword, result)
 
   start = codeword * codeword_size
-  var destinations = List.filled_by(codeword_size, place => @destination(start + place))
+  var destinations =
+    List<Destination>.filled_by(codeword_size, place => @destination(start + place))
   prove destinations == destinations_of(@schedule(), codeword_size, codeword)
   destinations.sort()
   destinations
@@ -109,20 +133,105 @@ pub fn Pattern.worst_burst(
   length: Length,
   max_period: Int = max_shift,
 ) -> WorstBurst fails Problem {
-  codewords = @codewords_in_cycle(codeword_size, max_period)
-  delay = @delay()
-  var worst = WorstBurst { hits: 0, codeword: 0, first_tick: 0 }
-  for codeword in 0..codewords {
-    destinations = @leaving_order(codeword_size, codeword)
-    for at, first in destinations {
-      // Only a burst that hits one more item replaces the worst so far, so the earliest wins a tie.
-      while at + worst.hits < codeword_size and destinations[at + worst.hits] - first < length {
-        worst = WorstBurst { hits: worst.hits + 1, codeword, first_tick: first + delay }
-      }
+  spec schedule = @schedule()
+  claim fails == @is_cycle_too_long(codeword_size, max_period)
+  claim succeeds or fails Problem.period_too_long(_)
+  claim if succeeds {
+    every codeword: Int {
+      schedule.hits_at_most(codeword_size, codeword, length, result.hits)
     }
   }
 
+  claim if succeeds {
+    result.codeword >= 0 and schedule.is_earliest_example(codeword_size, length, result)
+  }
+
+  claim if succeeds {
+    every lower in 0..result.codeword {
+      schedule.hits_at_most(codeword_size, lower, length, result.hits - 1)
+    }
+  }
+
+  // The example's first tick can be passed to `damage`.
+  claim if succeeds { 0 <= result.first_tick <= max_position }
+
+  codewords = @codewords_in_cycle(codeword_size, max_period)
+  delay = @delay()
+  var worst = @worst_burst_on(codeword_size, 0, length, delay)
+  for codeword in 1..codewords {
+    invariant 0 <= worst.codeword < codeword
+      and schedule.is_earliest_example(codeword_size, length, worst)
+    invariant every done in 0..codeword {
+      schedule.hits_at_most(codeword_size, done, length, worst.hits)
+    }
+
+    invariant every lower in 0..worst.codeword {
+      schedule.hits_at_most(codeword_size, lower, length, worst.hits - 1)
+    }
+
+    invariant 0 <= worst.first_tick <= max_position
+
+    burst = @worst_burst_on(codeword_size, codeword, length, delay)
+    if burst.hits > worst.hits { worst = burst }
+  }
+
+  prove every codeword: Int {
+    schedule.hits_at_most(codeword_size, codeword, length, worst.hits)
+  } by {
+    hits_repeat(schedule, codeword_size, codewords, codeword, length, worst.hits)
+  }
+
   worst
+}
+
+// Returns the worst burst for one codeword. The delay is passed in, since finding it takes a pass
+// over the whole period.
+fn Pattern.worst_burst_on(
+  self,
+  codeword_size: Length,
+  codeword: Int,
+  length: Length,
+  delay: Shift,
+) -> WorstBurst {
+  proved require 0 <= codeword * codeword_size <= max_shift, delay == @delay()
+  claim result.codeword == codeword and 0 <= result.first_tick <= max_position
+  claim @schedule().hits_at_most(codeword_size, codeword, length, result.hits)
+  claim @schedule().is_earliest_example(codeword_size, length, result)
+
+  order = @leaving_order(codeword_size, codeword)
+  (start, hits) = densest_run(order, length)
+  proof spacing_limits_hits(@schedule(), codeword, order, length, hits)
+  worst = WorstBurst { hits, codeword, first_tick: order[start] + delay }
+  proof densest_run_is_example(@schedule(), order, length, start, worst)
+  worst
+}
+
+// Returns the start and the size of the first longest run of items that fit in `length` ticks.
+fn densest_run(order: [Destination], length: Length) -> (Int, Int) {
+  proved require order.size > 0, is_ascending(order)
+  claim is_densest_run(order, length, result.0, result.1)
+
+  var start = 0, size = 1, at = 0
+  while at + size < order.size {
+    invariant 0 <= start <= at and size >= 1 and start + size <= order.size
+    invariant order[start + size - 1] - order[start] < length
+    invariant every done in 0..at {
+      done + size >= order.size or order[done + size] - order[done] >= length
+    }
+
+    invariant every done in 0..start { order[done + size - 1] - order[done] >= length }
+    decreases order.size - at - size
+
+    // Only a longer run replaces the best so far, so the first wins a tie.
+    if order[at + size] - order[at] < length {
+      start = at
+      size += 1
+    } else {
+      at += 1
+    }
+  }
+
+  (start, size)
 }
 
 // Returns the longest burst that never hits more than `mends` items of any codeword, wherever it

@@ -199,3 +199,45 @@ proof fn spacing_limits_hits(
     run_is_counted(order, order[at], order[at] + length, at, most)
   }
 }
+
+// The run fits in `length` ticks. No longer one does, and nor does an earlier one that's as long.
+spec fn is_densest_run(order: [Int], length: Int, start: Int, size: Int) -> Bool {
+  0 <= start < start + size <= order.size
+    and order[start + size - 1] - order[start] < length
+    and is_spaced(order, length, size)
+    and every at in 0..start { order[at + size - 1] - order[at] >= length }
+}
+
+proof fn densest_run_is_example(
+  schedule: Schedule,
+  order: [Int],
+  length: Int,
+  start: Int,
+  example: WorstBurst,
+) {
+  require is_leaving_order(schedule, example.codeword, order)
+  require is_densest_run(order, length, start, example.hits)
+  require example.first_tick == order[start] + schedule.delay
+  claim schedule.is_earliest_example(order.size, length, example)
+
+  (size, codeword, hits) = (order.size, example.codeword, example.hits)
+  hits_in_order(schedule, codeword, order, Burst { first_tick: example.first_tick, length })
+  run_is_counted(order, order[start], order[start] + length, start, hits - 1)
+  spacing_limits_count(order, order[start], order[start] + length, hits)
+  destinations = destinations_of(schedule, size, codeword)
+  permutation_has_same_items(order, destinations)
+  prove any place in 0..size { schedule.leaves(size, codeword, place) == example.first_tick }
+  prove every place in 0..size {
+    first_tick = schedule.leaves(size, codeword, place)
+    if first_tick < example.first_tick {
+      schedule.hits(size, codeword, Burst { first_tick, length }) < hits
+    }
+  } by {
+    from = destinations[place]
+    if from < order[start] and order.find(from) is some(earlier) {
+      prove earlier < start
+      hits_in_order(schedule, codeword, order, Burst { first_tick: from + schedule.delay, length })
+      spacing_limits_count(order, from, from + length, hits - 1)
+    }
+  }
+}
