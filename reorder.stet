@@ -17,6 +17,7 @@ part proofs/orbits
 part proofs/slots, proofs/undoing
 part proofs/cost
 part proofs/bursts
+part proofs/damage
 
 must only panic explicitly
 
