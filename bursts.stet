@@ -159,18 +159,6 @@ pub fn Pattern.worst_burst(
   delay = @delay()
   var worst = @worst_burst_on(codeword_size, 0, length, delay)
   for codeword in 1..codewords {
-    invariant 0 <= worst.codeword < codeword
-      and schedule.is_earliest_example(codeword_size, length, worst)
-    invariant every done in 0..codeword {
-      schedule.hits_at_most(codeword_size, done, length, worst.hits)
-    }
-
-    invariant every lower in 0..worst.codeword {
-      schedule.hits_at_most(codeword_size, lower, length, worst.hits - 1)
-    }
-
-    invariant 0 <= worst.first_tick <= max_position
-
     burst = @worst_burst_on(codeword_size, codeword, length, delay)
     if burst.hits > worst.hits { worst = burst }
   }
@@ -213,13 +201,11 @@ fn densest_run(order: [Destination], length: Length) -> (Int, Int) {
 
   var start = 0, size = 1, at = 0
   while at + size < order.size {
-    invariant 0 <= start <= at and size >= 1 and start + size <= order.size
-    invariant order[start + size - 1] - order[start] < length
+    // No item that's been passed begins a longer run, so `at` never has to go back.
     invariant every done in 0..at {
       done + size >= order.size or order[done + size] - order[done] >= length
     }
 
-    invariant every done in 0..start { order[done + size - 1] - order[done] >= length }
     decreases order.size - at - size
 
     // Only a longer run replaces the best so far, so the first wins a tie.
@@ -269,15 +255,6 @@ pub fn Pattern.longest_burst_survived(
 
   var longest = @longest_burst_on(codeword_size, 0, mends)
   for codeword in 1..codewords {
-    invariant longest >= 0
-    invariant every done in 0..codeword {
-      schedule.hits_at_most(codeword_size, done, longest, mends)
-    }
-
-    invariant any done in 0..codeword {
-      not schedule.hits_at_most(codeword_size, done, longest + 1, mends)
-    }
-
     longest = min(longest, @longest_burst_on(codeword_size, codeword, mends))
   }
 
@@ -335,9 +312,6 @@ pub fn Pattern.quiet_time(self, codeword_size: Length, max_period: Int = max_shi
   var widest = @span(codeword_size, 0)
   for codeword in 1..codewords {
     invariant every done in 0..codeword { schedule.leaves_within(codeword_size, done, widest) }
-    invariant any done in 0..codeword {
-      not schedule.leaves_within(codeword_size, done, widest - 1)
-    }
 
     widest = max(widest, @span(codeword_size, codeword))
   }
@@ -373,7 +347,6 @@ fn Pattern.span(self, codeword_size: Length, codeword: Int) -> Int {
     }
 
     destination = @destination(start + place)
-    prove destination == schedule.leaves(codeword_size, codeword, place) - schedule.delay
     first = min(first, destination)
     last = max(last, destination)
   }

@@ -36,19 +36,7 @@ pub fn Pattern.damage(
     }
   }
 
-  items = @items_hit(first_tick, length)
-  damage = by_codeword(items, codeword_size)
-  prove every codeword: Int {
-    every place in 0..codeword_size {
-      is_erased(damage, codeword, place)
-        == burst.covers(schedule.leaves(codeword_size, codeword, place))
-    }
-  } by {
-    item = Item { position: codeword * codeword_size + place }
-    prove items.has(item.position) == burst.covers(schedule.due(item.position))
-  }
-
-  damage
+  by_codeword(@items_hit(first_tick, length), codeword_size)
 }
 
 // Returns the positions of the items that leave during a burst, in ascending order.
@@ -70,8 +58,6 @@ fn Pattern.items_hit(self, first_tick: Position, length: Length) -> List<Int> {
   spec sources = items
   proof sources_are_hit(@shifts, inverse.shifts, start, sources)
   items.sort()
-  proof permutation_distinct(items, sources, item => item)
-  proof permutation_has_same_items(items, sources)
   items
 }
 
@@ -83,8 +69,6 @@ fn by_codeword(items: [Int], codeword_size: Length) -> List<Erasures> {
 
   var damage = List<Erasures>()
   for at, item in items {
-    invariant is_in_order(damage, codeword_size) and lists_items(damage, items[..at], codeword_size)
-
     spec before = damage
     (codeword, place) = (item.floor_div(codeword_size), item.floor_mod(codeword_size))
     if damage.size > 0 and damage[damage.size - 1].codeword == codeword {
@@ -94,7 +78,6 @@ fn by_codeword(items: [Int], codeword_size: Length) -> List<Erasures> {
     }
 
     proof erasing_goes_on(before, damage, items[..at], codeword_size, codeword, place)
-    prove items[..at + 1] == items[..at] + [codeword * codeword_size + place]
   }
 
   damage

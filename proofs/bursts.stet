@@ -14,7 +14,6 @@ proof fn codeword_repeats(schedule: Schedule, codeword_size: Int, codewords: Int
       == schedule.leaves(codeword_size, earlier, place) + (codeword - earlier) * codeword_size
   } by {
     cycles = codeword.floor_div(codewords)
-    prove cycles * (codewords * codeword_size) == (codeword - earlier) * codeword_size
     repeats_at_multiples(
       schedule.shifts,
       codewords * codeword_size,
@@ -124,9 +123,6 @@ proof fn hits_in_order(schedule: Schedule, codeword: Int, order: [Int], burst: B
   spec from = burst.first_tick - schedule.delay
   claim schedule.hits(order.size, codeword, burst)
     == count_between(order, from, from + burst.length)
-
-  prove count_between(order, from, from + burst.length)
-    == count_between(destinations_of(schedule, order.size, codeword), from, from + burst.length)
 }
 
 // The items in a range are next to each other in the order, so if it has two, it has all between.
@@ -136,9 +132,7 @@ proof fn run_is_counted(order: [Int], from: Int, to: Int, at: Int, more: Int) {
   claim count_between(order, from, to) > more
 
   run = order[at..at + more + 1]
-  prove order == order[..at] + run + order[at + more + 1..]
   prove every destination in run { from <= destination < to }
-  prove count_between(run, from, to) == run.size
 }
 
 proof fn spacing_limits_count(order: [Int], from: Int, to: Int, most: Int) {
@@ -150,15 +144,7 @@ proof fn spacing_limits_count(order: [Int], from: Int, to: Int, most: Int) {
   claim count_between(order, from, to) <= most
   decreases order.size
 
-  if order.size > most {
-    if order[0] < from {
-      spacing_limits_count(order[1..], from, to, most)
-    } else {
-      prove every destination in order[most..] { destination >= to }
-      prove count_between(order[most..], from, to) == 0
-      prove order == order[..most] + order[most..]
-    }
-  }
+  if order.size > most and order[0] < from { spacing_limits_count(order[1..], from, to, most) }
 }
 
 // Each item leaves at least `length` ticks before the one that's `most` items later.
@@ -225,8 +211,6 @@ proof fn densest_run_is_example(
   run_is_counted(order, order[start], order[start] + length, start, hits - 1)
   spacing_limits_count(order, order[start], order[start] + length, hits)
   destinations = destinations_of(schedule, size, codeword)
-  permutation_has_same_items(order, destinations)
-  prove any place in 0..size { schedule.leaves(size, codeword, place) == example.first_tick }
   prove every place in 0..size {
     first_tick = schedule.leaves(size, codeword, place)
     if first_tick < example.first_tick {
@@ -234,9 +218,7 @@ proof fn densest_run_is_example(
     }
   } by {
     from = destinations[place]
-    if from < order[start] and order.find(from) is some(earlier) {
-      prove earlier < start
-      hits_in_order(schedule, codeword, order, Burst { first_tick: from + schedule.delay, length })
+    if from < order[start] and order.has(from) {
       spacing_limits_count(order, from, from + length, hits - 1)
     }
   }

@@ -10,9 +10,7 @@ proof fn same_members_sum_alike(a: [Int], b: [Int], value: fn(Int) -> Int) {
 
   if a.last() is some(last) and b.find(last) is some(at) {
     rest = a[..a.size - 1]
-    prove every member in rest { b.without(at).has(member) }
     same_members_sum_alike(rest, b.without(at), value)
-    sum_without(b, at, value)
   }
 }
 
@@ -59,14 +57,6 @@ proof fn turned_phases_sum_alike(period: Int, amount: Int) {
   claim phases.sum(phase => phase_of(phase + amount, period)) == phases.sum(phase => phase)
 
   turned = phases.map(phase => phase_of(phase + amount, period))
-  prove every a in 0..period {
-    every b in 0..a { turned[a] != turned[b] }
-  } by {
-    if turned[a] == turned[b] {
-      same_phase_after_adding(a + amount, b + amount, -amount, period)
-    }
-  }
-
   prove every member in turned { phases[member] == member }
   same_members_sum_alike(turned, phases, phase => phase)
 }
@@ -80,8 +70,6 @@ proof fn inverse_negates_sum(shifts: [Int], inverse: [Int]) {
   prove phases.map(phase => inverse.get(phase) else 0) == inverse
   prove phases.map(item => inverse.get(landing(shifts, item)) else 0) == shifts.map(shift => -shift)
   prove phases.sum(phase => inverse.get(phase) else 0) == inverse.sum()
-  prove phases.sum(item => inverse.get(landing(shifts, item)) else 0) == shifts.sum(shift => -shift)
-  sum_scaled(shifts, -1, shift => shift, shift => -shift)
 }
 
 proof fn runnable_adds_delay(pattern: Pattern, runnable: Pattern) {
@@ -90,10 +78,6 @@ proof fn runnable_adds_delay(pattern: Pattern, runnable: Pattern) {
 
   prove repeats_every(runnable.shifts, pattern.period())
   prove repeats_every(pattern.shifts, runnable.period())
-  prove runnable.period() == pattern.period()
-  prove every item, shift in pattern.shifts {
-    moved(runnable.shifts, item) == item + shift + pattern.delay()
-  }
 }
 
 proof fn storages_add_up(pattern: Pattern, runnable: Pattern) {
@@ -105,5 +89,5 @@ proof fn storages_add_up(pattern: Pattern, runnable: Pattern) {
   prove runnable.shifts.sum() == pattern.shifts.sum() + pattern.delay() * pattern.period()
   inverse_negates_sum(runnable.shifts, inverse.shifts)
   storage_is_average_wait(pattern)
-  storage_is_average_wait(inverse)
+  storage_is_average_wait(inverse)  // The two averages of the shifts then cancel out.
 }

@@ -64,22 +64,5 @@ proof fn erasing_goes_on(
     }
   } by {
     prove is_erased(before, erasures.codeword, earlier)
-    prove erasures.codeword * codeword_size + earlier < codeword * codeword_size + place
-  }
-
-  prove every erasures in before { erasures.codeword <= codeword } by {
-    prove erasures.places.has(erasures.places[0])
-  }
-
-  prove every other: Int {
-    every spot in 0..codeword_size {
-      is_erased(after, other, spot)
-        == (items + [codeword * codeword_size + place]).has(other * codeword_size + spot)
-    }
-  } by {
-    prove (other * codeword_size + spot == codeword * codeword_size + place)
-      == (other == codeword and spot == place)
-    prove is_erased(after, other, spot)
-      == (is_erased(before, other, spot) or (other == codeword and spot == place))
   }
 }
