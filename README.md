@@ -113,8 +113,8 @@ A pattern takes 8 bytes for each item of its period, and calls take time roughly
 
 A codeword or a burst is from 1 to 2^60 long, a code mends from 0 to 2^60 items, and a first tick is any position. These panic out of range too, so test them with `Length.of`, `Strength.of` and `Position.of`. Answers are exact even above 2^60, so a burst that's survived may be too long to pass back as a `Length`.
 
-- `worst_burst`, `longest_burst_survived` and `quiet_time` work through the least common multiple of `n` and the period. They're refused with a `Problem`, before any work, if that's over 2^60 or over a `max_period` that you pass. Their time is in proportion to that multiple, and the first two also sort each codeword, which they hold at 8 bytes an item, plus room for the sort. A burst's length and the size of the shifts make no difference. `transpose(1000, 1000)` with `n` = 255 has a multiple of 51 million, and takes well under a second.
-- `damage` is never refused. Each call makes the inverse and sorts the items hit, so its time and memory grow only with the period and the burst's length.
+- `worst_burst`, `longest_burst_survived` and `quiet_time` work through the least common multiple of `n` and the period. They're refused with a `Problem`, before any work, if that's over 2^60 or over a `max_period` that you pass. Their time is in proportion to that multiple, and the first two also sort each codeword, which takes up to 16 bytes for each of its items. A burst's length and the size of the shifts make no difference. `transpose(1000, 1000)` with `n` = 255 has a multiple of 51 million, and takes well under a second.
+- `damage` is never refused. Each call makes the inverse and sorts the items hit, so its time and memory grow only with the period and the burst's length: about 16 bytes a tick, and 60 more for each codeword hit.
 - `latency` and `receiver_storage` are never refused, even where `Reorderer.undoing` would be. They take time in proportion to the period, and no memory.
 
 ## What's proved
@@ -129,6 +129,13 @@ A codeword or a burst is from 1 to 2^60 long, a code mends from 0 to 2^60 items,
 - No two neighbors end up closer than the reported spread, and some two end up that close.
 - `Reorderer.new(pattern)` has exactly `storage()` slots. On each tick it gives out the item that's due, or a gap if none is, so it never loses, repeats or invents one. `is_empty` is true just when every item that went in has come out.
 - `Reorderer.undoing(pattern)` restores the stream, gaps included, late by the longest that any item waits. It's refused only if that's over 2^60 ticks, and takes the storage given above. A loop like the example's ends, with every item back once and in order.
+- That receiver gives each item back `latency()` ticks after it entered the sender, and has exactly `receiver_storage()` slots.
+- No burst of the length reported as survived, wherever it falls, hits more than `mends` items of any codeword, and some burst one tick longer does. The answer is `:every_burst` just when `mends` is `n` or more.
+- No burst of the given length hits more items of a codeword than `worst_burst` says. Its example hits just that many, and is the one described above.
+- Two bursts with at least the quiet time between them never hit the same codeword. With any fewer clean ticks, some two do.
+- Those three questions are refused just when the least common multiple is over `max_period` or 2^60.
+- `damage` lists every place that the burst hits and no other, each once and in ascending order, and lists no codeword that isn't hit.
+- In these four questions, an item leaves on the same tick that a `Reorderer` is proved to give it out.
 - No call panics if its arguments are in range.
 
 The proofs stop here:
@@ -140,6 +147,6 @@ At run time, a `Position`, `Count`, `Reach`, `Length` or `Strength` that you pas
 
 ## What's only tested
 - The examples above. test/readme.sh releases each in a new project, runs it, and compares what it prints with its comments.
-- The answers about bursts, the latency and the receiver's storage, against running senders and receivers.
+- The receiver's storage for a pattern that `Reorderer.undoing` refuses. It's worked out as for any other, as the latency less the sender's storage.
 - The wording of a `Problem`.
-- Speed and memory. test/large.stet runs periods of 9 million items, streams of 20 million, a burst of 9 million, and codewords that take 51 million items to repeat.
+- Speed and memory, and that a refusal comes before any work. test/large.stet runs periods of 9 million items, streams of 20 million, a burst of 9 million, and codewords that take 51 million items to repeat.
