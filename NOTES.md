@@ -1,7 +1,16 @@
 # Notes
 
 ## Open questions
-None.
+1. What should happen to a frame that isn't a whole number of periods? The ticket on frames has no
+   such case, and there its rules can't always be kept:
+   - Two items may wrap round to one place. The table of 2 by 3 sends both `a` and `c` of `abcd`
+     to place 0.
+   - Each item may have its own place, and yet the inverse doesn't bring it back, against rule 2.
+     The shifts 2 2 3 1 turn `abcdef` into `efabdc`, which their inverse turns into `cdefba`.
+
+   For now just those two kinds are refused, and any other frame is reordered, such as 7 items under
+   the table of 2 by 3. Refusing every such length would be easier to predict, but the ticket gives
+   no such limit.
 
 ## Rules that must always hold
 1. A pattern that sends two items to the same position is refused, with a pair that really
@@ -30,6 +39,13 @@ None.
     their memory grows with a burst's length or the size of the shifts.
 16. The time and memory that the damage takes grow only with the period and the burst's length.
 17. The latency and the receiver's storage are never refused, even where the receiver would be.
+18. Each item of a reordered frame is at its destination, wrapped round into the frame, so none is
+    lost or repeated and there are no gaps.
+19. The same call with the pattern's inverse restores any frame that was reordered. A frame is
+    refused only if two of its items would share a place or the inverse wouldn't restore it, and so
+    never if it's a whole number of periods.
+20. The time and memory that a frame takes grow only with its length and the period, and never with
+    the size of the shifts or the pattern's storage.
 
 ## Other rules
 - A delay is never negative, even if every item already moves later, as in 5 3 1.
@@ -46,3 +62,8 @@ None.
   code mends nothing or everything.
 - A delay line of negative length moves its lane earlier.
 - A `Reorderer` starts at position 0, and treats all the positions before that as gaps.
+- Whether a frame is refused depends only on the pattern and the frame's length, even if the items
+  that would be mixed up are equal.
+- A frame's collision is reported before an item that wouldn't be restored. It names two positions
+  in the frame, the earlier first, and the place that they'd share. If there are several faults of
+  a kind, only one is reported.
