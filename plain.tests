@@ -164,3 +164,13 @@ pub fn damage(
 
   found
 }
+
+// Where each item of a frame goes, found by coming round one frame's length at a time.
+pub fn frame_places(shifts: [Int], size: Int) -> List<Int> {
+  List.filled_by(size, item => {
+    var place = destination(shifts, item)
+    while place < 0 { place += size }
+    while place >= size { place -= size }
+    place
+  })
+}

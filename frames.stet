@@ -1,0 +1,51 @@
+// Reorders a whole frame at once. What runs off one end comes in again at the other.
+
+part of reorder
+
+// Why a frame can't be reordered. It never happens to one that's a whole number of periods.
+pub type FrameProblem =
+  | collision(Collision)  // Its `destination` is a place in the frame.
+
+FrameProblem is Shown {
+  fn text(self) -> Text {
+    fault = match self {
+      :collision(pair) =>
+        "items {pair.first} and {pair.second} would both go to place {pair.destination}"
+    }
+
+    "the frame isn't a whole number of periods, and {fault}"
+  }
+}
+
+// Returns the frame with each item at its destination, wrapped round into the frame. The first item
+// is at position 0, and no delay is added.
+pub fn Pattern.reorder_frame<T>(self, take frame: List<T>) -> List<T> fails FrameProblem {
+  sources = @frame_sources(frame.size)
+
+  // The items are moved and not copied, so they can be of any type.
+  var waiting = List<T?>(), reordered = List<T>()
+  waiting.reserve(frame.size)
+  for item in take frame { waiting.push(item) }
+  reordered.reserve(sources.size)
+  for source in sources {
+    edit slot = waiting.get(source) else panic("each source is in the frame")
+    reordered.push(slot.take() else panic("each item goes to just one place"))
+  }
+
+  reordered
+}
+
+// Returns the position of the item that goes to each place of a frame.
+fn Pattern.frame_sources(self, size: Size) -> List<Int> fails FrameProblem {
+  var sources = List.filled(size, -1)  // This is -1 for a place that has no item yet.
+  for item in 0..size {
+    place = @destination(item).floor_mod(size)
+    if sources[place] >= 0 {
+      fail :collision(Collision { first: sources[place], second: item, destination: place })
+    }
+
+    sources[place] = item
+  }
+
+  sources
+}

@@ -1,0 +1,83 @@
+import ./plain { Moves }
+
+type Periods = Int where 0 <= it <= 5
+
+data Reading { sensor: Text, values: List<F64> }
+unique type Voucher { number: Int }
+
+fn reordered(pattern: Pattern, word: Str) -> Text {
+  var letters = ""
+  for letter in pattern.reorder_frame(word.char_list()) { letters.push_char(letter) }
+  letters
+}
+
+fn numbers(size: Size) -> List<Int> { List.filled_by(size, item => item) }
+
+test "a table reorders each block of a frame" {
+  expect reordered(transpose(2, 3), "abcdef") == "adbecf"
+  expect reordered(transpose(2, 3), "abcdefghijkl") == "adbecfgjhkil"
+}
+
+test "what runs off the end of a frame comes in at its start" {
+  pattern = convolutional(3, 1)
+  expect reordered(pattern, "abcdefghi") == "ahfdbigec"
+  expect reordered(pattern.inverse(), "ahfdbigec") == "abcdefghi"
+  expect reordered(pattern, "abc") == "abc"
+}
+
+test "a single shift rotates a frame, with no delay added" {
+  expect reordered(from_shifts([1]), "abcd") == "dabc"
+  expect reordered(from_shifts([-1]), "abcd") == "bcda"
+  expect reordered(from_shifts([each(11, -7)]), "abcdefghi") == "hiabcdefg"
+}
+
+test "the shifts 5 3 1 reverse six letters, or three texts" {
+  pattern = from_shifts([5, 3, 1])
+  expect reordered(pattern, "abcdef") == "fedcba"
+  expect pattern.reorder_frame(["one", "two", "three"]) == ["three", "two", "one"]
+}
+
+test "the widest shifts wrap round at once" {
+  expect reordered(from_shifts([max_shift, -max_shift]), "abcdef") == "cfebad"
+}
+
+test "an empty frame stays empty, and the identity moves nothing" {
+  expect reordered(transpose(2, 3), "") == ""
+  expect reordered(identity(), "abcde") == "abcde"
+}
+
+test "DVB's interleaver reorders a frame of 2448 numbers" {
+  frame = convolutional(12, 17).reorder_frame(numbers(2448))
+  expect frame.size == 2448 and frame[..4] == [0, 2245, 2042, 1839] and frame.last() == 203
+}
+
+test "a frame can hold records, optionals, borrowed texts and items that can't be copied" {
+  pattern = from_shifts([1])
+  (a, b) = (Reading { sensor: "a", values: [1.5] }, Reading { sensor: "b", values: [] })
+  expect pattern.reorder_frame([a, b]) == [b, a]
+  expect pattern.reorder_frame<Int?>([none, 1, 2]) == [2, none, 1]
+  expect pattern.reorder_frame("one two".words().list()).join(" ") == "two one"
+
+  vouchers = pattern.reorder_frame(List.filled_by(3, number => Voucher { number }))
+  expect vouchers.map(voucher => voucher.number) == [2, 0, 1]
+}
+
+test "a frame of whole periods has each item at its place, and is restored" (
+  moves: Moves,
+  periods: Periods,
+) {
+  shifts = plain.shifts_of(moves)
+  pattern = from_shifts(shifts)
+  frame = numbers(periods * pattern.period())
+  sent = pattern.reorder_frame(frame)
+  expect sent.size == frame.size
+  expect plain.frame_places(shifts, frame.size).map(place => sent[place]) == frame
+  expect pattern.inverse().reorder_frame(sent) == frame
+}
+
+test "a frame in which two items would share a place is refused with the pair" {
+  pair = Collision { first: 0, second: 2, destination: 0 }
+  expect reordered(transpose(2, 3), "abcd") fails FrameProblem.collision(pair)
+  expect "{FrameProblem.collision(pair)}"
+    == "the frame isn't a whole number of periods, and items 0 and 2 would both go to place 0"
+}
