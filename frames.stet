@@ -5,12 +5,14 @@ part of reorder
 // Why a frame can't be reordered. It never happens to one that's a whole number of periods.
 pub type FrameProblem =
   | collision(Collision)  // Its `destination` is a place in the frame.
+  | not_restored(Int)     // This holds the position of an item that the inverse wouldn't put back.
 
 FrameProblem is Shown {
   fn text(self) -> Text {
     fault = match self {
       :collision(pair) =>
         "items {pair.first} and {pair.second} would both go to place {pair.destination}"
+      :not_restored(item) => "the inverse wouldn't put item {item} back"
     }
 
     "the frame isn't a whole number of periods, and {fault}"
@@ -18,7 +20,10 @@ FrameProblem is Shown {
 }
 
 // Returns the frame with each item at its destination, wrapped round into the frame. The first item
-// is at position 0, and no delay is added.
+// is at position 0, and no delay is added. The same call with the inverse restores the frame.
+//
+// A frame that isn't a whole number of periods is refused if two of its items would share a place,
+// or if the inverse wouldn't restore it.
 pub fn Pattern.reorder_frame<T>(self, take frame: List<T>) -> List<T> fails FrameProblem {
   sources = @frame_sources(frame.size)
 
@@ -45,6 +50,13 @@ fn Pattern.frame_sources(self, size: Size) -> List<Int> fails FrameProblem {
     }
 
     sources[place] = item
+  }
+
+  // Unless the frame is a whole number of periods, wrapping round puts an item in another phase,
+  // where the inverse may move it by the wrong amount.
+  inverse = @inverse()
+  for place, source in sources {
+    if inverse.destination(place).floor_mod(size) != source { fail :not_restored(source) }
   }
 
   sources

@@ -1,6 +1,7 @@
 import ./plain { Moves }
 
 type Periods = Int where 0 <= it <= 5
+type FrameSize = Int where 0 <= it <= 14
 
 data Reading { sensor: Text, values: List<F64> }
 unique type Voucher { number: Int }
@@ -80,4 +81,47 @@ test "a frame in which two items would share a place is refused with the pair" {
   expect reordered(transpose(2, 3), "abcd") fails FrameProblem.collision(pair)
   expect "{FrameProblem.collision(pair)}"
     == "the frame isn't a whole number of periods, and items 0 and 2 would both go to place 0"
+}
+
+test "a frame that the inverse wouldn't restore is refused" {
+  // This would be efabdc, which the inverse would turn into cdefba.
+  expect reordered(from_shifts([2, 2, 3, 1]), "abcdef") fails FrameProblem.not_restored(4)
+
+  // This would be acb, in which the inverse would send a and c to one place.
+  expect reordered(transpose(2, 3), "abc") fails FrameProblem.not_restored(2)
+  expect "{FrameProblem.not_restored(2)}"
+    == "the frame isn't a whole number of periods, and the inverse wouldn't put item 2 back"
+}
+
+test "a frame needn't be whole periods if it can be restored" {
+  pattern = transpose(2, 3)
+  expect reordered(pattern, "abcdefg") == "adbecfg"
+  expect reordered(pattern.inverse(), "adbecfg") == "abcdefg"
+  expect reordered(pattern, "a") == "a"
+  expect reordered(from_shifts([5, 3, 1]), "ab") == "ba"
+}
+
+test "a frame of any length is restored, or refused for a real fault" (
+  moves: Moves,
+  size: FrameSize,
+) {
+  shifts = plain.shifts_of(moves)
+  pattern = from_shifts(shifts)
+  there = plain.frame_places(shifts, size)
+  back = plain.frame_places(pattern.inverse().shifts, size)
+  sent = pattern.reorder_frame(numbers(size)) catch problem {
+    match problem {
+      :collision(pair) => {
+        expect pair.first < pair.second
+        expect there[pair.first] == pair.destination and there[pair.second] == pair.destination
+      }
+
+      :not_restored(item) => expect Set.of(there).size == size and back[there[item]] != item
+    }
+
+    return
+  }
+
+  expect sent.size == size and there.map(place => sent[place]) == numbers(size)
+  expect pattern.inverse().reorder_frame(sent) == numbers(size)
 }
