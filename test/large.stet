@@ -6,7 +6,7 @@ fn check(is_right: Bool, what: Str) {
   if not is_right { panic("wrong answer: {what}") }
 }
 
-fn timed(name: Str, work: fn() fails reorder.Problem) {
+fn timed(name: Str, work: fn() fails reorder.Problem | reorder.FrameProblem) {
   start = Clock.monotonic()
   work()
   Console.print("{name}: {(Clock.monotonic() - start).ms()} ms")
@@ -27,6 +27,8 @@ fn round_trip(pattern: Pattern, ticks: Int) {
 fn rotation(size: Int) -> Pattern {
   reorder.block(List.filled_by(size, item => (item + 1) % size))
 }
+
+fn numbers(size: Size) -> List<Int> { List.filled_by(size, item => item) }
 
 fn main() {
   timed("a block of 9 million items", () => {
@@ -85,5 +87,28 @@ fn main() {
     pattern = reorder.transpose(3000, 3000)
     damage = pattern.damage(3000, pattern.delay(), 9_000_000)
     check(damage.size == 3000 and damage.all(erasures => erasures.places.size == 3000), "damage")
+  })
+
+  timed("a frame of 12 million items through DVB's interleaver and back", () => {
+    start = Clock.monotonic()
+    pattern = reorder.convolutional(12, 17)
+    frame = numbers(12_000_000)
+    sent = pattern.reorder_frame(frame)
+    check(sent[..3] == [0, 11_999_797, 11_999_594] and sent.last() == 11_997_755, "frame")
+    check(pattern.inverse().reorder_frame(sent) == frame, "restored frame")
+    check(Clock.monotonic() - start < 10s, "the time of a frame")
+  })
+
+  // No machine could hold this pattern's storage, or count through its shifts.
+  timed("a frame of a million items under the widest shifts", () => {
+    pattern = reorder.from_shifts([reorder.max_shift, -reorder.max_shift])
+    sent = pattern.reorder_frame(numbers(1_000_000))
+    check(sent[reorder.max_shift % 1_000_000] == 0, "frame")
+    check(pattern.inverse().reorder_frame(sent) == numbers(1_000_000), "restored frame")
+  })
+
+  timed("a frame that's one block of 9 million items", () => {
+    sent = reorder.transpose(3000, 3000).reorder_frame(numbers(9_000_000))
+    check(sent == List.filled_by(9_000_000, place => place % 3000 * 3000 + place / 3000), "frame")
   })
 }
