@@ -58,6 +58,36 @@ demo/main.stet sends a message through several interleavers, and shows how each 
 
 A `Reorderer` runs a pattern in `storage()` slots, plus 24 bytes for each item of its period, and takes constant time for each item. To restore its output, use `Reorderer.undoing(pattern)`. Running the plain inverse may not do, since the sender's delay puts the stream out of step with the cycle.
 
+## Sending frames
+If your link sends frames and not an endless stream, `pattern.reorder_frame(frame)` reorders a whole list in one call, and the same call with the inverse restores it. The first item is at position 0, and each goes to its destination, with no delay added. A destination past either end wraps round to the other, as many times as it takes, which is called tail-biting. So the result is as long as the frame, and has no gaps. The items can be of any type.
+
+```stet
+import streams/reorder
+
+fn main() {
+  pattern = reorder.convolutional(3, 1)
+  sent = pattern.reorder_frame("abcdefghi".char_list())
+  Console.print(sent.map(letter => "{letter}").join(""))  // ahfdbigec
+
+  received = pattern.inverse().reorder_frame(sent)
+  Console.print(received.map(letter => "{letter}").join(""))  // abcdefghi
+
+  // Four items aren't a whole number of periods.
+  _ = pattern.reorder_frame(["one", "two", "three", "four"]) catch :collision(pair) {
+    Console.print("items {pair.first} and {pair.second} collide")  // items 0 and 1 collide
+  }
+}
+```
+
+A frame whose length is a multiple of `period()` is never refused, and that includes an empty one. So pad your frames to such a length. Most other lengths don't work, and a frame is refused with a `FrameProblem` just when one of these would happen:
+
+| `FrameProblem` | |
+|-|-|
+| `:collision(pair)` | Two items would wrap round to the same place. |
+| `:not_restored(item)` | Each item would have its own place, but the inverse wouldn't put this one back. |
+
+The call takes the list and moves its items. You can still use the list afterward, at the cost of a copy, unless its items are of a `unique type`. A refusal drops those.
+
 ## Choosing an interleaver for a code
 Spread doesn't say which bursts of errors your code survives, so ask that directly. The stream is cut into codewords of `n` items before it's reordered: codeword `k` is positions `k × n` to `k × n + n − 1`, which are its places 0 to `n − 1`. `k` may be negative, and `n` needn't fit the period. A burst is a run of ticks, and hits the items that leave the sender on them, each at its destination plus the delay.
 
@@ -110,6 +140,8 @@ fn main() {
 A shift can be up to ±2^60, and a larger one is refused with a `Problem`. A position can be up to ±2^62, and a number of rows, columns or lanes, or a reach, is from 1 to 2^60. Passing one that's out of range panics, so test outside input with `Position.of`, `Count.of` or `Reach.of`. A destination can be out of a position's range by as much as its shift. `transpose` refuses a block of more than 2^60 items with a `Problem`.
 
 A pattern takes 8 bytes for each item of its period, and calls take time roughly in proportion to that. For `spread`, multiply by the reach or the period, whichever is less. `then` works through the least common multiple of the two periods, which can be as large as their product. Nothing limits memory unless you do: call `a.then(b, max_period: n)` or `transpose(rows, columns, max_period: n)` to have a longer cycle refused, limit the lanes of `convolutional`, and look at `storage()` before you make a `Reorderer`. `Reorderer.undoing(pattern)` takes `pattern.receiver_storage()` slots, which can be many times more. Running out of memory stops the program, and a size can be in range and still do that.
+
+The time and memory that `reorder_frame` takes grow only with the frame's length and the period, and never with the size of the shifts or the storage. A frame of 12 million numbers takes about a quarter of a second, and 25 bytes for each item, counting the frame itself.
 
 A codeword or a burst is from 1 to 2^60 long, a code mends from 0 to 2^60 items, and a first tick is any position. These panic out of range too, so test them with `Length.of`, `Strength.of` and `Position.of`. Answers are exact even above 2^60, so a burst that's survived may be too long to pass back as a `Length`.
 
