@@ -19,20 +19,70 @@ FrameProblem is Shown {
   }
 }
 
+// The place in a frame of `size` items where the item at a position ends up.
+pub spec fn wrapped(shifts: [Int], size: Int, position: Int) -> Int {
+  phase_of(moved(shifts, position), size)
+}
+
+// The inverse brings this item of a frame back to where it started.
+spec fn comes_back(shifts: [Int], inverse: [Int], size: Int, item: Int) -> Bool {
+  wrapped(inverse, size, wrapped(shifts, size, item)) == item
+}
+
+spec fn has_own_places(shifts: [Int], size: Int) -> Bool {
+  every a in 0..size {
+    every b in 0..a { wrapped(shifts, size, a) != wrapped(shifts, size, b) }
+  }
+}
+
+spec fn shares_place(shifts: [Int], size: Int, pair: Collision) -> Bool {
+  0 <= pair.first < pair.second < size
+    and wrapped(shifts, size, pair.first) == pair.destination
+    and wrapped(shifts, size, pair.second) == pair.destination
+}
+
 // Returns the frame with each item at its destination, wrapped round into the frame. The first item
 // is at position 0, and no delay is added. The same call with the inverse restores the frame.
 //
 // A frame that isn't a whole number of periods is refused if two of its items would share a place,
 // or if the inverse wouldn't restore it.
 pub fn Pattern.reorder_frame<T>(self, take frame: List<T>) -> List<T> fails FrameProblem {
+  spec size = (old frame).size
+  spec inverse = @inverse().shifts
+  claim never panics
+  claim if succeeds {
+    result.size == size and every item in 0..size {
+      identical(result[wrapped(@shifts, size, item)], (old frame)[item])
+    }
+  }
+
+  claim succeeds == every item in 0..size { comes_back(@shifts, inverse, size, item) }
+  claim (fails FrameProblem.collision(_)) == not has_own_places(@shifts, size)
+  claim if fails FrameProblem.collision(pair) { shares_place(@shifts, size, pair) }
+  claim if fails FrameProblem.not_restored(item) {
+    0 <= item < size and not comes_back(@shifts, inverse, size, item)
+  }
+
   sources = @frame_sources(frame.size)
 
   // The items are moved and not copied, so they can be of any type.
   var waiting = List<T?>(), reordered = List<T>()
   waiting.reserve(frame.size)
-  for item in take frame { waiting.push(item) }
+  for at, item in take frame {
+    invariant waiting.size == at
+    invariant every done in 0..at { identical(waiting[done], some((old frame)[done])) }
+
+    waiting.push(item)
+  }
+
   reordered.reserve(sources.size)
-  for source in sources {
+  for place, source in sources {
+    invariant waiting.size == size and reordered.size == place
+    invariant every done in 0..place { identical(reordered[done], (old frame)[sources[done]]) }
+    invariant every later in place..size {
+      identical(waiting[sources[later]], some((old frame)[sources[later]]))
+    }
+
     edit slot = waiting.get(source) else panic("each source is in the frame")
     reordered.push(slot.take() else panic("each item goes to just one place"))
   }
@@ -42,8 +92,28 @@ pub fn Pattern.reorder_frame<T>(self, take frame: List<T>) -> List<T> fails Fram
 
 // Returns the position of the item that goes to each place of a frame.
 fn Pattern.frame_sources(self, size: Size) -> List<Int> fails FrameProblem {
+  claim if succeeds {
+    result.size == size
+      and (every item in 0..size { result[wrapped(@shifts, size, item)] == item })
+      and every place, source in result {
+        0 <= source < size and wrapped(@shifts, size, source) == place
+      }
+  }
+
+  claim succeeds == every item in 0..size { comes_back(@shifts, @inverse().shifts, size, item) }
+  claim (fails FrameProblem.collision(_)) == not has_own_places(@shifts, size)
+  claim if fails FrameProblem.collision(pair) { shares_place(@shifts, size, pair) }
+  claim if fails FrameProblem.not_restored(item) {
+    0 <= item < size and not comes_back(@shifts, @inverse().shifts, size, item)
+  }
+
   var sources = List.filled(size, -1)  // This is -1 for a place that has no item yet.
   for item in 0..size {
+    invariant every done in 0..item { sources[wrapped(@shifts, size, done)] == done }
+    invariant every place, source in sources {
+      source == -1 or (0 <= source < item and wrapped(@shifts, size, source) == place)
+    }
+
     place = @destination(item).floor_mod(size)
     if sources[place] >= 0 {
       fail :collision(Collision { first: sources[place], second: item, destination: place })
@@ -51,6 +121,9 @@ fn Pattern.frame_sources(self, size: Size) -> List<Int> fails FrameProblem {
 
     sources[place] = item
   }
+
+  // There are as many items as places, so none is left empty.
+  proof pigeonhole_in_range(range_list(0, size), item => wrapped(@shifts, size, item), 0, size)
 
   // Unless the frame is a whole number of periods, wrapping round puts an item in another phase,
   // where the inverse may move it by the wrong amount.

@@ -1,6 +1,8 @@
 // Laws that take several calls. This file is only here for its proofs, and users can't import it.
 
-import ./reorder { Count, Length, Pattern, Position, Problem, Reach, Reorderer, Strength, moved }
+import ./reorder {
+  Count, FrameProblem, Length, Pattern, Position, Problem, Reach, Reorderer, Strength, moved,
+}
 
 // Composing a pattern with its inverse is never refused, and gives the identity.
 pub fn then_inverse(pattern: Pattern) -> Pattern {
@@ -105,6 +107,7 @@ fn run_one_tick<T: Owned>(pattern: Pattern) fails Problem {
   var receiver = Reorderer<T>.undoing(pattern)
   _ = receiver.step(none)
   _ = receiver.is_empty()
+  _ = pattern.reorder_frame(List<T>()) catch _ {}
 }
 
 // No call panics if its arguments fit their types. So `Position.of`, `Count.of` and the like are
@@ -152,6 +155,13 @@ pub fn reorderers_never_panic(pattern: Pattern, edit reorderer: Reorderer<Int>, 
   _ = Reorderer<Int>.undoing(pattern) catch _ {}
   _ = reorderer.step(item)
   _ = reorderer.is_empty()
+}
+
+pub fn frames_never_panic(pattern: Pattern, frame: List<Int>, problem: FrameProblem) {
+  claim never panics
+
+  _ = pattern.reorder_frame(frame) catch _ {}
+  _ = "{problem}"
 }
 
 pub fn problems_never_panic(problem: Problem) {
