@@ -87,3 +87,17 @@ pub proof fn inverse_undoes(pattern: Pattern, position: Int) {
   there_and_back(pattern.shifts, pattern.inverse().shifts, position)
   back_and_there(pattern.shifts, pattern.inverse().shifts, position)
 }
+
+pub proof fn inverse_of_inverse(pattern: Pattern) {
+  claim pattern.inverse().inverse() == pattern
+
+  again = pattern.inverse().inverse()
+  prove every position: Int {
+    moved(again.shifts, position) == moved(pattern.shifts, position)
+  } by {
+    inverse_undoes(pattern, position)
+    inverse_undoes(pattern.inverse(), moved(pattern.shifts, position))
+  }
+
+  same_moves_are_equal(again, pattern)
+}

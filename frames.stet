@@ -56,11 +56,18 @@ pub fn Pattern.reorder_frame<T>(self, take frame: List<T>) -> List<T> fails Fram
     }
   }
 
+  claim if size % @period() == 0 { succeeds }
   claim succeeds == every item in 0..size { comes_back(@shifts, inverse, size, item) }
   claim (fails FrameProblem.collision(_)) == not has_own_places(@shifts, size)
   claim if fails FrameProblem.collision(pair) { shares_place(@shifts, size, pair) }
   claim if fails FrameProblem.not_restored(item) {
     0 <= item < size and not comes_back(@shifts, inverse, size, item)
+  }
+
+  prove every item in 0..size {
+    if size % @period() == 0 { comes_back(@shifts, inverse, size, item) }
+  } by {
+    if size % @period() == 0 { whole_periods_come_back(@shifts, inverse, size, item) }
   }
 
   sources = @frame_sources(frame.size)

@@ -89,6 +89,17 @@ proof fn empty_when_all_are_back(sender: Reorderer<Int>, receiver: Reorderer<Int
   }
 }
 
+// The far end never refuses a frame that was sent, and gets every item back in its first order.
+// This returns none if the sender refuses the frame.
+pub fn frame_round_trip(pattern: Pattern, frame: List<Int>) -> List<Int>? {
+  claim succeeds and (result is none or result == frame)
+  claim if frame.size % pattern.period() == 0 { succeeds and result == frame }
+
+  sent = pattern.reorder_frame(frame) catch _ { return none }
+  proof reorder.inverse_of_inverse(pattern)
+  pattern.inverse().reorder_frame(sent)
+}
+
 type Packet { readings: Map<Text, F64>, parts: List<Packet> }
 unique type Ticket { number: Int }
 

@@ -18,6 +18,7 @@ part proofs/slots, proofs/undoing
 part proofs/cost
 part proofs/bursts
 part proofs/damage
+part proofs/frames
 
 must only panic explicitly
 
