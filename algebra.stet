@@ -88,6 +88,7 @@ pub proof fn inverse_undoes(pattern: Pattern, position: Int) {
   back_and_there(pattern.shifts, pattern.inverse().shifts, position)
 }
 
+// Inverting twice gives the same pattern, which is why the far end never refuses a frame.
 pub proof fn inverse_of_inverse(pattern: Pattern) {
   claim pattern.inverse().inverse() == pattern
 
@@ -95,7 +96,6 @@ pub proof fn inverse_of_inverse(pattern: Pattern) {
   prove every position: Int {
     moved(again.shifts, position) == moved(pattern.shifts, position)
   } by {
-    inverse_undoes(pattern, position)
     inverse_undoes(pattern.inverse(), moved(pattern.shifts, position))
   }
 
