@@ -168,11 +168,13 @@ A codeword or a burst is from 1 to 2^60 long, a code mends from 0 to 2^60 items,
 - Those three questions are refused just when the least common multiple is over `max_period` or 2^60.
 - `damage` lists every place that the burst hits and no other, each once and in ascending order, and lists no codeword that isn't hit.
 - In these four questions, an item leaves on the same tick that a `Reorderer` is proved to give it out.
+- `reorder_frame` gives a list as long as the frame, with each item at its destination, wrapped round. The inverse never refuses that list, and turns it back into the frame.
+- A frame is refused just when two of its items would share a place or the inverse wouldn't put one back, and never if it's a whole number of periods. The pair or the item that's reported really is at fault. That the inverse restores a frame of any other length is checked on every call.
 - No call panics if its arguments are in range.
 
 The proofs stop here:
 - They don't cover running out of memory.
-- A `Reorderer` is proved one item type at a time. proved.stet does that for `Int`, `F64`, `Text`, `Int?`, `List<u8>` and two sample records. Your own type runs the same code, but an ordinary release doesn't prove it again. The laws that a stream comes back whole and that no call panics use `Int` items.
+- A `Reorderer` and `reorder_frame` are proved one item type at a time. proved.stet does that for `Int`, `F64`, `Text`, `Int?`, `List<u8>` and two sample records. Your own type runs the same code, but an ordinary release doesn't prove it again. The laws that a stream or a frame comes back whole and that no call panics use `Int` items.
 - Restoring a stream needs the receiver to get every one of the sender's results, gaps included, from the first tick on. If one is left out, items come back in the wrong order, and nothing reports it.
 
 At run time, a `Position`, `Count`, `Reach`, `Length` or `Strength` that you pass is checked to be in range. A `Reorderer` also keeps a few checks that are proved never to fail. Because of those, `must not panic` rejects code that uses one. Write `must only panic explicitly`, or `claim never panics` on your own function.
@@ -180,5 +182,5 @@ At run time, a `Position`, `Count`, `Reach`, `Length` or `Strength` that you pas
 ## What's only tested
 - The examples above. test/readme.sh releases each in a new project, runs it, and compares what it prints with its comments.
 - The receiver's storage for a pattern that `Reorderer.undoing` refuses. It's worked out as for any other, as the latency less the sender's storage.
-- The wording of a `Problem`.
-- Speed and memory, and that a refusal comes before any work. test/large.stet runs periods of 9 million items, streams of 20 million, a burst of 9 million, and codewords that take 51 million items to repeat.
+- The wording of a `Problem` or a `FrameProblem`.
+- Speed and memory, and that a question about bursts is refused before any work. test/large.stet runs periods of 9 million items, streams of 20 million, a frame of 12 million, a burst of 9 million, and codewords that take 51 million items to repeat.
