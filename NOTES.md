@@ -6,7 +6,7 @@
    - Two items may wrap round to one place. The table of 2 by 3 sends both `a` and `c` of `abcd`
      to place 0.
    - Each item may have its own place, and yet the inverse doesn't bring it back, against rule 2.
-     The shifts 2 2 3 1 turn `abcdef` into `efabdc`, which their inverse turns into `cdefba`.
+     The shifts 2 2 3 1 turn `abcdef` into `efabdc`, which their inverse turns into `abcdfe`.
 
    For now just those two kinds are refused, and any other frame is reordered, such as 7 items under
    the table of 2 by 3. Refusing every such length would be easier to predict, but the ticket gives

@@ -84,7 +84,7 @@ test "a frame in which two items would share a place is refused with the pair" {
 }
 
 test "a frame that the inverse wouldn't restore is refused" {
-  // This would be efabdc, which the inverse would turn into cdefba.
+  // This would be efabdc, which the inverse would turn into abcdfe.
   expect reordered(from_shifts([2, 2, 3, 1]), "abcdef") fails FrameProblem.not_restored(4)
 
   // This would be acb, in which the inverse would send a and c to one place.
