@@ -160,24 +160,24 @@ A codeword or a burst is from 1 to 2^60 long, a code mends from 0 to 2^60 items,
 - At every tick of an endless stream, exactly `storage()` items are waiting.
 - No two neighbors end up closer than the reported spread, and some two end up that close.
 - `Reorderer.new(pattern)` has exactly `storage()` slots. On each tick it gives out the item that's due, or a gap if none is, so it never loses, repeats or invents one. `is_empty` is true just when every item that went in has come out.
-- `Reorderer.undoing(pattern)` restores the stream, gaps included, late by the longest that any item waits. It's refused only if that's over 2^60 ticks, and takes the storage given above. A loop like the example's ends, with every item back once and in order.
-- That receiver gives each item back `latency()` ticks after it entered the sender, and has exactly `receiver_storage()` slots.
+- `Reorderer.undoing(pattern)` gives back each item or gap `latency()` ticks after it entered the sender, and has exactly `receiver_storage()` slots. It's refused only if the latency is over 2^60. A loop like the first example's ends, with every item back once and in order.
 - No burst of the length reported as survived, wherever it falls, hits more than `mends` items of any codeword, and some burst one tick longer does. The answer is `:every_burst` just when `mends` is `n` or more.
-- No burst of the given length hits more items of a codeword than `worst_burst` says. Its example hits just that many, and is the one described above.
+- No burst of the given length hits more items of a codeword than `worst_burst` says. Its example hits just that many, and is the earliest that begins on an item of the lowest such codeword, from 0.
 - Two bursts with at least the quiet time between them never hit the same codeword. With any fewer clean ticks, some two do.
-- Those three questions are refused just when the least common multiple is over `max_period` or 2^60.
+- `longest_burst_survived`, `worst_burst` and `quiet_time` are refused just when the least common multiple of `n` and the period is over `max_period` or 2^60.
 - `damage` lists every place that the burst hits and no other, each once and in ascending order, and lists no codeword that isn't hit.
-- In these four questions, an item leaves on the same tick that a `Reorderer` is proved to give it out.
+- The answers about bursts use the very ticks on which a `Reorderer` gives out its items.
 - `reorder_frame` gives a list as long as the frame, with each item at its destination, wrapped round. The inverse never refuses that list, and turns it back into the frame.
-- A frame is refused just when two of its items would share a place or the inverse wouldn't put one back, and never if it's a whole number of periods. The pair or the item that's reported really is at fault. That the inverse restores a frame of any other length is checked on every call.
+- A frame that's a whole number of periods is never refused. Any other length is checked on every call, and is refused just when two items would share a place or the inverse wouldn't put one back. The pair or the item that's reported really is at fault.
 - No call panics if its arguments are in range.
 
 The proofs stop here:
 - They don't cover running out of memory.
+- The spread and the answers about bursts are for an endless stream, and not for frames. Wrapping round can bring a codeword's items back together: the delay lines above survive bursts of 96 in a stream, but only 85 in a frame of 2448, and 8 in a frame of 204. Don't use `damage` for a frame's erasures either, since it adds the delay and doesn't wrap round.
 - A `Reorderer` and `reorder_frame` are proved one item type at a time. proved.stet does that for `Int`, `F64`, `Text`, `Int?`, `List<u8>` and two sample records. Your own type runs the same code, but an ordinary release doesn't prove it again. The laws that a stream or a frame comes back whole and that no call panics use `Int` items.
-- Restoring a stream needs the receiver to get every one of the sender's results, gaps included, from the first tick on. If one is left out, items come back in the wrong order, and nothing reports it.
+- Restoring needs the far end to get all that was sent: the whole frame, or every one of a sender's results from the first tick on, gaps included. If some are left out, items can come back in the wrong order with nothing to report it.
 
-At run time, a `Position`, `Count`, `Reach`, `Length` or `Strength` that you pass is checked to be in range. A `Reorderer` also keeps a few checks that are proved never to fail. Because of those, `must not panic` rejects code that uses one. Write `must only panic explicitly`, or `claim never panics` on your own function.
+At run time, a `Position`, `Count`, `Reach`, `Length` or `Strength` that you pass is checked to be in range. A `Reorderer`, `worst_burst` and `longest_burst_survived` also keep a few checks that are proved never to fail. Because of those checks, `must not panic` rejects code that uses any of the three. Instead, write `must only panic explicitly`, or `claim never panics` on your own function.
 
 ## What's only tested
 - The examples above. test/readme.sh releases each in a new project, runs it, and compares what it prints with its comments.
