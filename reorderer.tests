@@ -99,3 +99,30 @@ test "an item that's itself none isn't taken for a gap" {
   expect reorderer.step(some(none)) is none and not reorderer.is_empty()
   expect reorderer.step(none) is some(none) and reorderer.is_empty()
 }
+
+type Link { sender: Reorderer<Char>, receiver: Reorderer<Char> }
+
+fn Link.new(pattern: Pattern) -> Link {
+  Link { sender: Reorderer<Char>.new(pattern), receiver: Reorderer<Char>.undoing(pattern) }
+}
+
+// Sends a message, and ends it as `is_empty` says to. Returns what the receiver gives out.
+fn Link.send(edit self, message: Str) -> Text {
+  var letters = Deque.of(message.char_list()), received = ""
+  while not (letters.is_empty() and @sender.is_empty()) {
+    sent = @sender.step(letters.pop_front())
+    if @receiver.step(sent) is some(letter) { received.push_char(letter) }
+  }
+
+  while not @receiver.is_empty() {
+    if @receiver.step(none) is some(letter) { received.push_char(letter) }
+  }
+
+  received
+}
+
+test "a second message comes back unchanged" {
+  var link = Link.new(transpose(2, 3))
+  expect link.send("abcdef") == "abcdef"
+  expect link.send("ghijkl") == "ghijkl"
+}
