@@ -126,3 +126,8 @@ test "a second message comes back unchanged" {
   expect link.send("abcdef") == "abcdef"
   expect link.send("ghijkl") == "ghijkl"
 }
+
+test "any run of messages comes back unchanged" (moves: Moves, messages: List<Text>) {
+  var link = Link.new(from_shifts(plain.shifts_of(moves)))
+  for message in messages { expect link.send(message) == message }
+}
