@@ -24,7 +24,8 @@
 7. No two neighbors end up closer than the reported spread, and some two end up that close.
 8. A pattern that's built from a block or from delay lines makes the moves that README.md describes.
 9. A `Reorderer` gives out each item once, on the tick that it's due, and `undoing` restores the
-   stream.
+   stream, message after message, if it takes exactly one tick for each of the sender's. If either
+   has been drained alone, both have to be made anew.
 10. No call panics if its arguments fit their types.
 11. `transpose` and `convolutional` take memory only in proportion to the pattern that they return,
     so a refusal or the identity comes back however large the counts are.

@@ -58,6 +58,34 @@ demo/main.stet sends a message through several interleavers, and shows how each 
 
 A `Reorderer` runs a pattern in `storage()` slots, plus 24 bytes for each item of its period, and takes constant time for each item. To restore its output, use `Reorderer.undoing(pattern)`. Running the plain inverse may not do, since the sender's delay puts the stream out of step with the cycle.
 
+## Ending a stream
+To end a stream or a message, give the sender gaps, and the receiver each of its results, until both are empty. There's one rule: **the receiver takes exactly one tick for each of the sender's. If either has been drained alone, make both anew.** A receiver can't know that a tick is extra, so it would garble what follows, with no report.
+
+```stet
+import streams/reorder { Reorderer }
+
+fn main() {
+  pattern = reorder.transpose(2, 3)
+  var sender = Reorderer<Char>.new(pattern), receiver = Reorderer<Char>.undoing(pattern)
+
+  // The two ends tick together until both are empty, so they're ready for another message.
+  Console.print(send(edit sender, edit receiver, "abcdef"))  // abcdef
+  Console.print(send(edit sender, edit receiver, "ghijkl"))  // ghijkl
+}
+
+fn send(edit sender: Reorderer<Char>, edit receiver: Reorderer<Char>, message: Str) -> Text {
+  var letters = Deque.of(message.char_list()), received = ""
+  while not (letters.is_empty() and sender.is_empty() and receiver.is_empty()) {
+    sent = sender.step(letters.pop_front())
+    if receiver.step(sent) is some(letter) { received.push_char(letter) }
+  }
+
+  received
+}
+```
+
+A sender that can't see its receiver can send `pattern.latency()` gaps after a message, which always leaves both empty.
+
 ## Sending frames
 If your link sends frames and not an endless stream, `pattern.reorder_frame(frame)` reorders a whole list in one call, and the same call with the inverse restores it. The first item is at position 0, and each goes to its destination, with no delay added. A destination past either end wraps round to the other, as many times as it takes, which is called tail-biting. So the result is as long as the frame, and has no gaps. The items can be of any type.
 
@@ -175,7 +203,7 @@ The proofs stop here:
 - They don't cover running out of memory.
 - The spread and the answers about bursts are for an endless stream, and not for frames. Wrapping round can bring a codeword's items back together: the delay lines above survive bursts of 96 in a stream, but only 85 in a frame of 2448, and 8 in a frame of 204. Don't use `damage` for a frame's erasures either, since it adds the delay and doesn't wrap round.
 - A `Reorderer` and `reorder_frame` are proved one item type at a time. proved.stet does that for `Int`, `F64`, `Text`, `Int?`, `List<u8>` and two sample records. Your own type runs the same code, but an ordinary release doesn't prove it again. The laws that a stream or a frame comes back whole and that no call panics use `Int` items.
-- Restoring needs the far end to get all that was sent: the whole frame, or every one of a sender's results from the first tick on, gaps included. If some are left out, items can come back in the wrong order with nothing to report it.
+- Restoring needs the far end to get all that was sent: the whole frame, or every one of a sender's results from the first tick on, gaps included, and no other ticks. If some are left out or added, items can come back in the wrong order with nothing to report it.
 
 At run time, a `Position`, `Count`, `Reach`, `Length` or `Strength` that you pass is checked to be in range. A `Reorderer`, `worst_burst` and `longest_burst_survived` also keep a few checks that are proved never to fail. Because of those checks, `must not panic` rejects code that uses any of the three. Instead, write `must only panic explicitly`, or `claim never panics` on your own function.
 

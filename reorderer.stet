@@ -54,6 +54,9 @@ pub fn Reorderer.new(pattern: Pattern) -> Reorderer<T> {
 // Makes a reorderer that restores the order of what `Reorderer.new(pattern)` gives out, if it gets
 // each of that one's results in turn, gaps included. That isn't `Reorderer.new(pattern.inverse())`,
 // since the first one's delay puts the stream out of step with the cycle.
+//
+// This receiver takes exactly one tick for each of the sender's. If either has been drained alone,
+// make both anew.
 pub fn Reorderer.undoing(pattern: Pattern) -> Reorderer<T> fails Problem {
   claim if succeeds {
     result.schedule.undoes(pattern.schedule()) and result.given().size == 0
@@ -120,7 +123,9 @@ pub fn Reorderer.step(edit self, take item: T?) -> T? {
   leaving
 }
 
-// Says whether every item has left. To end a stream, call `step(none)` until they have.
+// Says whether every item has left. To end a stream, give the sender gaps, and the receiver each of
+// its results, until both are empty. The receiver takes exactly one tick for each of the sender's.
+// If either has been drained alone, make both anew, or what follows can be garbled with no report.
 pub fn Reorderer.is_empty(self) -> Bool {
   claim result
     == every arrival, item in @given() { item is none or @schedule.due(arrival) < @given().size }

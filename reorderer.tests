@@ -109,13 +109,25 @@ fn Link.new(pattern: Pattern) -> Link {
 // Sends a message, and ends it as `is_empty` says to. Returns what the receiver gives out.
 fn Link.send(edit self, message: Str) -> Text {
   var letters = Deque.of(message.char_list()), received = ""
-  while not (letters.is_empty() and @sender.is_empty()) {
+  while not (letters.is_empty() and @sender.is_empty() and @receiver.is_empty()) {
     sent = @sender.step(letters.pop_front())
     if @receiver.step(sent) is some(letter) { received.push_char(letter) }
   }
 
-  while not @receiver.is_empty() {
-    if @receiver.step(none) is some(letter) { received.push_char(letter) }
+  received
+}
+
+// Drains each end alone, which uses the link up.
+fn Link.send_last(take self, message: Str) -> Text {
+  var sender = take @sender, receiver = take @receiver
+  var letters = Deque.of(message.char_list()), received = ""
+  while not (letters.is_empty() and sender.is_empty()) {
+    sent = sender.step(letters.pop_front())
+    if receiver.step(sent) is some(letter) { received.push_char(letter) }
+  }
+
+  while not receiver.is_empty() {
+    if receiver.step(none) is some(letter) { received.push_char(letter) }
   }
 
   received
@@ -130,4 +142,30 @@ test "a second message comes back unchanged" {
 test "any run of messages comes back unchanged" (moves: Moves, messages: List<Text>) {
   var link = Link.new(from_shifts(plain.shifts_of(moves)))
   for message in messages { expect link.send(message) == message }
+}
+
+test "as many gaps as the latency leave both ends empty" (moves: Moves, message: Text) {
+  pattern = from_shifts(plain.shifts_of(moves))
+  var link = Link.new(pattern), letters = Deque.of(message.char_list())
+  for _ in 0..letters.size + pattern.latency() {
+    _ = link.receiver.step(link.sender.step(letters.pop_front()))
+  }
+
+  expect link.sender.is_empty() and link.receiver.is_empty()
+}
+
+test "a second message comes back unchanged if each end is drained alone and both are made anew" {
+  for message in ["abcdef", "ghijkl"] {
+    expect Link.new(transpose(2, 3)).send_last(message) == message
+  }
+}
+
+test "a link's last message can be drained at each end alone" (
+  moves: Moves,
+  first: Text,
+  last: Text,
+) {
+  var link = Link.new(from_shifts(plain.shifts_of(moves)))
+  expect link.send(first) == first
+  expect link.send_last(last) == last
 }
