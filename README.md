@@ -188,7 +188,7 @@ A codeword or a burst is from 1 to 2^60 long, a code mends from 0 to 2^60 items,
 - At every tick of an endless stream, exactly `storage()` items are waiting.
 - No two neighbors end up closer than the reported spread, and some two end up that close.
 - `Reorderer.new(pattern)` has exactly `storage()` slots. On each tick it gives out the item that's due, or a gap if none is, so it never loses, repeats or invents one. `is_empty` is true just when every item that went in has come out.
-- `Reorderer.undoing(pattern)` gives back each item or gap `latency()` ticks after it entered the sender, and has exactly `receiver_storage()` slots. It's refused only if the latency is over 2^60. A loop like the first example's ends, with every item back once and in order.
+- `Reorderer.undoing(pattern)` gives back each item or gap `latency()` ticks after it entered the sender, and has exactly `receiver_storage()` slots. It's refused only if the latency is over 2^60. A loop like the first example's ends, with every item back once and in order. So does each later message's, if it begins within 2^60 ticks.
 - No burst of the length reported as survived, wherever it falls, hits more than `mends` items of any codeword, and some burst one tick longer does. The answer is `:every_burst` just when `mends` is `n` or more.
 - No burst of the given length hits more items of a codeword than `worst_burst` says. Its example hits just that many, and is the earliest that begins on an item of the lowest such codeword, from 0.
 - Two bursts with at least the quiet time between them never hit the same codeword. With any fewer clean ticks, some two do.
@@ -209,6 +209,7 @@ At run time, a `Position`, `Count`, `Reach`, `Length` or `Strength` that you pas
 
 ## What's only tested
 - The examples above. test/readme.sh releases each in a new project, runs it, and compares what it prints with its comments.
+- That a last message comes back if each end is drained alone, and that `latency()` gaps leave both ends empty.
 - The receiver's storage for a pattern that `Reorderer.undoing` refuses. It's worked out as for any other, as the latency less the sender's storage.
 - The wording of a `Problem` or a `FrameProblem`.
 - Speed and memory, and that a question about bursts is refused before any work. test/large.stet runs periods of 9 million items, streams of 20 million, a frame of 12 million, a burst of 9 million, and codewords that take 51 million items to repeat.

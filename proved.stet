@@ -31,16 +31,35 @@ pub fn round_trip(pattern: Pattern, items: [Int]) -> List<Int> fails Problem {
   claim fails == any shift in pattern.shifts { shift + pattern.delay() > reorder.max_shift }
 
   var sender = Reorderer<Int>.new(pattern), receiver = Reorderer<Int>.undoing(pattern)
+  send_message(edit sender, edit receiver, items)
+}
+
+// That loop also leaves the two ends as it needs to find them, so one message can follow another.
+pub fn send_message(
+  edit sender: Reorderer<Int>,
+  edit receiver: Reorderer<Int>,
+  items: [Int],
+) -> List<Int> {
+  proved require are_ready(sender, receiver), sender.given().size <= reorder.max_shift
+  claim terminates
+  claim result == items and are_ready(sender, receiver)
+
   var next = 0, received = List<Int>()
   spec latency = receiver.schedule.delay
+  spec start = sender.given().size
+  spec earlier = sender.given()
+  proof empty_when_all_are_back(sender, receiver)
   while not (next == items.size and sender.is_empty() and receiver.is_empty()) {
     // The two stay joined, so each item comes back `latency` ticks after it was sent.
     invariant are_joined(sender, receiver) and receiver.schedule.delay == latency
-    invariant next == min(sender.given().size, items.size)
-      and sender.given().size <= items.size + latency
-    invariant every tick, item in sender.given() { item == items.get(tick) }
-    invariant received == items[..max(0, sender.given().size - latency)]
-    decreases items.size + latency - sender.given().size
+    invariant next == min(sender.given().size - start, items.size)
+      and start <= sender.given().size <= start + items.size + latency
+    invariant every tick, item in sender.given() {
+      item == if tick < start { earlier[tick] } else { items.get(tick - start) }
+    }
+
+    invariant received == items[..max(0, sender.given().size - start - latency)]
+    decreases start + items.size + latency - sender.given().size
 
     proof empty_when_all_are_back(sender, receiver)
     if relay(edit sender, edit receiver, items.get(next)) is some(item) { received.push(item) }
@@ -48,8 +67,15 @@ pub fn round_trip(pattern: Pattern, items: [Int]) -> List<Int> fails Problem {
   }
 
   proof empty_when_all_are_back(sender, receiver)
-  prove items.size == 0 or given_at(sender, items.size - 1) is not none
+  prove items.size == 0 or given_at(sender, start + items.size - 1) is not none
   received
+}
+
+spec fn are_ready(sender: Reorderer<Int>, receiver: Reorderer<Int>) -> Bool {
+  are_joined(sender, receiver)
+    and 0 <= receiver.schedule.delay <= reorder.max_shift
+    and sender.is_empty()
+    and receiver.is_empty()
 }
 
 // The receiver undoes the sender, and has been given each of its results in turn.
