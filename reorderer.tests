@@ -169,3 +169,36 @@ test "a link's last message can be drained at each end alone" (
   expect link.send(first) == first
   expect link.send_last(last) == last
 }
+
+// The pattern of two senders in series, as README.md gives it.
+fn in_series(first: Pattern, second: Pattern) -> Pattern { first.then(second) }
+
+// Sends a message through two senders, and then the receiver for their pattern.
+fn through_series(first: Pattern, second: Pattern, message: Str) -> Text {
+  var a = Reorderer<Char>.new(first), b = Reorderer<Char>.new(second)
+  var receiver = Reorderer<Char>.undoing(in_series(first, second))
+  var letters = Deque.of(message.char_list()), received = ""
+  while not (letters.is_empty() and a.is_empty() and b.is_empty() and receiver.is_empty()) {
+    sent = b.step(a.step(letters.pop_front()))
+    if receiver.step(sent) is some(letter) { received.push_char(letter) }
+  }
+
+  received
+}
+
+test "one receiver restores what two senders in series give out" {
+  second = each(convolutional(3, 1), transpose(3, 2))
+  expect through_series(transpose(2, 3), second, "abcdefghijkl") == "abcdefghijkl"
+}
+
+test "the pattern of a series has both senders' delays in its shifts" {
+  expect in_series(transpose(2, 3), transpose(3, 2)).shifts == [3, 3, 6]
+  expect in_series(transpose(2, 3), convolutional(3, 1)).shifts == [8, 6, 4, 0, 7, 5]
+  expect in_series(transpose(2, 2), convolutional(4, 1)).shifts == [5, 14, 8, 1]
+}
+
+test "a series can survive less than its patterns composed" {
+  (first, second) = (transpose(2, 2), convolutional(4, 1))
+  expect first.then(second).longest_burst_survived(2, 1) == :up_to(10)
+  expect in_series(first, second).longest_burst_survived(2, 1) == :up_to(6)
+}
