@@ -115,6 +115,18 @@ proof fn empty_when_all_are_back(sender: Reorderer<Int>, receiver: Reorderer<Int
   }
 }
 
+// The pattern of two senders in series, as README.md gives it. Its sender gives out each item on
+// the very tick that the second of them would.
+pub fn in_series(first: Pattern, second: Pattern) -> Pattern fails Problem {
+  claim if succeeds {
+    every arrival: Position {
+      result.schedule().due(arrival) == second.schedule().due(first.schedule().due(arrival))
+    }
+  }
+
+  first.then(second)
+}
+
 // The far end never refuses a frame that was sent, and gets every item back in its first order.
 // This returns none if the sender refuses the frame.
 pub fn frame_round_trip(pattern: Pattern, frame: List<Int>) -> List<Int>? {

@@ -202,3 +202,19 @@ test "a series can survive less than its patterns composed" {
   expect first.then(second).longest_burst_survived(2, 1) == :up_to(10)
   expect in_series(first, second).longest_burst_survived(2, 1) == :up_to(6)
 }
+
+test "the sender for a series gives its very results, tick for tick" (
+  first_moves: Moves,
+  second_moves: Moves,
+  gaps: List<u8>,
+) {
+  first = from_shifts(plain.shifts_of(first_moves))
+  second = from_shifts(plain.shifts_of(second_moves))
+  var a = Reorderer<Int>.new(first), b = Reorderer<Int>.new(second)
+  var both = Reorderer<Int>.new(in_series(first, second))
+  for tick in 0..256 {
+    item: Int? = if tick < 180 and not gaps.has(u8(tick)) { tick } else { none }
+    expect both.step(item) == b.step(a.step(item))
+    expect both.is_empty() == (a.is_empty() and b.is_empty())
+  }
+}
