@@ -47,6 +47,8 @@
     never if it's a whole number of periods.
 20. The time and memory that a frame takes grow only with its length and the period, and never with
     the size of the shifts or the pattern's storage.
+21. The sender for `a.runnable().then(b.runnable())` gives the very results of a sender for `a` that
+    feeds one for `b`, tick for tick.
 
 ## Other rules
 - A delay is never negative, even if every item already moves later, as in 5 3 1.

@@ -42,7 +42,7 @@ demo/main.stet sends a message through several interleavers, and shows how each 
 | `delay_lines(lengths)` | Deals items to lanes in turn, and holds those of lane `i` for `lengths[i]` turns. |
 | `convolutional(lanes, step)` | Delay lines of lengths 0, `step`, 2 × `step` and so on. |
 | `identity()` | Moves nothing. |
-| `a.then(b)` | Moves each item by `a` and then by `b`. |
+| `a.then(b)` | Moves each item by `a` and then by `b`. This isn't [two senders in series](#senders-in-series). |
 | `a.inverse()` | Puts each item back. |
 | `a.runnable()` | Is `a` with its delay added to every shift. |
 
@@ -85,6 +85,33 @@ fn send(edit sender: Reorderer<Char>, edit receiver: Reorderer<Char>, message: S
 ```
 
 A sender that can't see its receiver can send `pattern.latency()` gaps after a message, which always leaves both empty.
+
+## Senders in series
+**A sender for `a` that feeds one for `b` doesn't run `a.then(b)`,** since the first one's delay puts the stream out of step with the second's cycle. The receiver for `a.then(b)` can garble their stream with no report, and its answers about bursts can be too high.
+
+The pattern of the series is `a.runnable().then(b.runnable())`, with both delays added. If the two start on the same tick, its sender gives their very results, tick for tick. So make the receiver from that pattern, and ask it your questions.
+
+```stet
+import streams/reorder { Reorderer }
+
+fn main() {
+  a = reorder.transpose(2, 3)
+  b = reorder.transpose(3, 2)
+  series = a.runnable().then(b.runnable())
+  Console.print("{a.then(b).shifts}")  // [0]
+  Console.print("{series.shifts}")     // [3, 3, 6]
+
+  var first = Reorderer<Char>.new(a), second = Reorderer<Char>.new(b)
+  var receiver = Reorderer<Char>.undoing(series)
+  var letters = Deque.of("abcdefghijkl".char_list()), received = ""
+  for _ in 0..letters.size + series.latency() {
+    sent = second.step(first.step(letters.pop_front()))
+    if receiver.step(sent) is some(letter) { received.push_char(letter) }
+  }
+
+  Console.print(received)  // abcdefghijkl
+}
+```
 
 ## Sending frames
 If your link sends frames and not an endless stream, `pattern.reorder_frame(frame)` reorders a whole list in one call, and the same call with the inverse restores it. The first item is at position 0, and each goes to its destination, with no delay added. A destination past either end wraps round to the other, as many times as it takes, which is called tail-biting. So the result is as long as the frame, and has no gaps. The items can be of any type.
@@ -189,6 +216,7 @@ A codeword or a burst is from 1 to 2^60 long, a code mends from 0 to 2^60 items,
 - No two neighbors end up closer than the reported spread, and some two end up that close.
 - `Reorderer.new(pattern)` has exactly `storage()` slots. On each tick it gives out the item that's due, or a gap if none is, so it never loses, repeats or invents one. `is_empty` is true just when every item that went in has come out.
 - `Reorderer.undoing(pattern)` gives back each item or gap `latency()` ticks after it entered the sender, and has exactly `receiver_storage()` slots. It's refused only if the latency is over 2^60. A loop like the first example's ends, with every item back once and in order. So does each later message's, if it begins within 2^60 ticks.
+- Under `a.runnable().then(b.runnable())`, each item is due on the very tick that it would leave a sender for `a` and then one for `b`. That pattern is refused only if an item would wait more than 2^60 ticks in the series, or for the length of its cycle.
 - No burst of the length reported as survived, wherever it falls, hits more than `mends` items of any codeword, and some burst one tick longer does. The answer is `:every_burst` just when `mends` is `n` or more.
 - No burst of the given length hits more items of a codeword than `worst_burst` says. Its example hits just that many, and is the earliest that begins on an item of the lowest such codeword, from 0.
 - Two bursts with at least the quiet time between them never hit the same codeword. With any fewer clean ticks, some two do.

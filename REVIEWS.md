@@ -52,7 +52,7 @@ No rule is broken by these, but each could hurt a user. They're numbered on from
    - With `a = transpose(2, 3)` and `b = convolutional(3, 1)`, send `abcdefghijkl` through a sender for each. `Reorderer.undoing(a.then(b))` gives back `dcjaibgefhkl`.
    - With 1 mended in 2, `transpose(2, 2).then(convolutional(4, 1))` is reported to survive bursts of 10. The two senders in series survive only 6.
 
-   `a.runnable().then(b)` did describe the series in every case tried. Should README.md say so?
+   `a.runnable().then(b)` did describe the series in every case tried. Should README.md say so? (It has since been found to fail. README.md gives the right pattern.)
 8. **A codeword whose size shares no factor with the period can take minutes.** With `transpose(1024, 1024)` and 16 mended, `longest_burst_survived` takes 10 ms for `n` = 8192, and 112 s for 8191, a usual length for a BCH code. `quiet_time` takes 2 ms and 34 s. The ticket allows time that grows with the least common multiple, and README.md says that it does, so this isn't counted as a bug. Is it worth making faster?
 
 ### Smaller things

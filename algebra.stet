@@ -30,7 +30,8 @@ spec fn combined_shift(first: [Int], second: [Int], position: Int) -> Int {
   moved(second, moved(first, position)) - position
 }
 
-// Returns the pattern that moves each item as this one does, and then as `next` does.
+// Returns the pattern that moves each item as this one does, and then as `next` does. That leaves
+// out their delays, so two senders in series run `first.runnable().then(second.runnable())`.
 //
 // This works through the least common multiple of the two periods, which can be as large as their
 // product. Pass `max_period` to refuse a multiple that you have no memory for.

@@ -171,7 +171,9 @@ test "a link's last message can be drained at each end alone" (
 }
 
 // The pattern of two senders in series, as README.md gives it.
-fn in_series(first: Pattern, second: Pattern) -> Pattern { first.then(second) }
+fn in_series(first: Pattern, second: Pattern) -> Pattern {
+  first.runnable().then(second.runnable())
+}
 
 // Sends a message through two senders, and then the receiver for their pattern.
 fn through_series(first: Pattern, second: Pattern, message: Str) -> Text {
