@@ -125,3 +125,22 @@ test "a frame of any length is restored, or refused for a real fault" (
   expect sent.size == size and there.map(place => sent[place]) == numbers(size)
   expect pattern.inverse().reorder_frame(sent) == numbers(size)
 }
+
+// The pattern to ask about frames of this size. There's only the stream's.
+fn framed(pattern: Pattern, _size: Length) -> Pattern { pattern }
+
+test "DVB's interleaver survives less in a short frame" {
+  pattern = convolutional(12, 17)
+  expect framed(pattern, 4896).longest_burst_survived(204, 8) == :up_to(96)
+  expect framed(pattern, 2448).longest_burst_survived(204, 8) == :up_to(85)
+  expect framed(pattern, 204).longest_burst_survived(204, 8) == :up_to(8)
+  expect framed(pattern, 204) == identity()
+}
+
+test "the damage names the items that a frame lost" {
+  // The frame is sent as ahfdbigec, so this loses h, f and d.
+  frames = framed(convolutional(3, 1), 9)
+  expect frames.damage(3, 1 + frames.delay(), 3)
+    == [Erasures { codeword: 1, places: [0, 2] }, Erasures { codeword: 2, places: [1] }]
+  expect frames.shifts == [0, 3, 6, 0, 3, -3, 0, -6, -3] and frames.delay() == 6
+}
