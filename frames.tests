@@ -2,6 +2,7 @@ import ./plain { Moves }
 
 type Periods = Int where 0 <= it <= 5
 type FrameSize = Int where 0 <= it <= 14
+type SmallSize = Int where 1 <= it <= 9
 
 data Reading { sensor: Text, values: List<F64> }
 unique type Voucher { number: Int }
@@ -143,4 +144,36 @@ test "the damage names the items that a frame lost" {
   expect frames.damage(3, 1 + frames.delay(), 3)
     == [Erasures { codeword: 1, places: [0, 2] }, Erasures { codeword: 2, places: [1] }]
   expect frames.shifts == [0, 3, 6, 0, 3, -3, 0, -6, -3] and frames.delay() == 6
+}
+
+// Sends frames back to back. Each item is its position in the stream.
+fn record(pattern: Pattern, size: Size, frames: Size) -> plain.Recording {
+  var sent = plain.Recording()
+  for frame in 0..frames {
+    for item in pattern.reorder_frame(numbers(size)) { sent.push(frame * size + item) }
+  }
+
+  sent
+}
+
+test "the answers about frames are what frames that are sent back to back do" (
+  moves: Moves,
+  size: FrameSize,
+  codeword_size: SmallSize,
+  length: SmallSize,
+) {
+  if size == 0 { return }
+  pattern = from_shifts(plain.shifts_of(moves))
+  sent = record(pattern, size, codeword_size) catch _ { return }
+  frames = framed(pattern, size)
+  expect frames.worst_burst(codeword_size, length).hits
+    == plain.most_hit(sent, codeword_size, length)
+  expect frames.quiet_time(codeword_size) == plain.quiet_time(sent, codeword_size)
+
+  for first in 0..=sent.size - length {
+    lost = sent[first..first + length].filter_map(item => item).sorted()
+    damage = frames.damage(codeword_size, first + frames.delay(), length)
+    expect damage.flat_map(hit => hit.places.map(place => hit.codeword * codeword_size + place))
+      == lost
+  }
 }
