@@ -128,7 +128,7 @@ test "a frame of any length is restored, or refused for a real fault" (
 }
 
 // The pattern to ask about frames of this size. There's only the stream's.
-fn framed(pattern: Pattern, _size: Length) -> Pattern { pattern }
+fn framed(pattern: Pattern, _size: Length) -> Pattern fails FrameProblem { pattern }
 
 test "DVB's interleaver survives less in a short frame" {
   pattern = convolutional(12, 17)
@@ -176,4 +176,13 @@ test "the answers about frames are what frames that are sent back to back do" (
     expect damage.flat_map(hit => hit.places.map(place => hit.codeword * codeword_size + place))
       == lost
   }
+}
+
+test "a frame's length is refused with no items at stake" {
+  pattern = transpose(2, 3)
+  expect framed(pattern, 4) fails :collision(Collision { first: 0, second: 2, destination: 0 })
+  expect framed(pattern, 8) fails :collision(Collision { first: 0, second: 7, destination: 0 })
+  expect framed(from_shifts([2, 2, 3, 1]), 6) fails :not_restored(4)
+  expect framed(pattern, each(6, 12)) == pattern
+  expect framed(pattern, 7).shifts == [0, 1, 2, -2, -1, 0, 0]
 }
