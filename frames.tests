@@ -186,3 +186,21 @@ test "a frame's length is refused with no items at stake" {
   expect framed(pattern, each(6, 12)) == pattern
   expect framed(pattern, 7).shifts == [0, 1, 2, -2, -1, 0, 0]
 }
+
+test "the pattern for frames moves every item as its frame does, or is refused as that is" (
+  moves: Moves,
+  size: FrameSize,
+) {
+  if size == 0 { return }
+  pattern = from_shifts(plain.shifts_of(moves))
+  sent = pattern.reorder_frame(numbers(size)) catch problem {
+    expect framed(pattern, size) fails problem
+    return
+  }
+
+  frames = framed(pattern, size)
+  for frame in -3..=3 {
+    start = frame * size
+    for place, item in sent { expect frames.destination(start + item) == start + place }
+  }
+}
