@@ -1,16 +1,7 @@
 # Notes
 
 ## Open questions
-1. What should happen to a frame that isn't a whole number of periods? The ticket on frames has no
-   such case, and there its rules can't always be kept:
-   - Two items may wrap round to one place. The table of 2 by 3 sends both `a` and `c` of `abcd`
-     to place 0.
-   - Each item may have its own place, and yet the inverse doesn't bring it back, against rule 2.
-     The shifts 2 2 3 1 turn `abcdef` into `efabdc`, which their inverse turns into `abcdfe`.
-
-   For now just those two kinds are refused, and any other frame is reordered, such as 7 items under
-   the table of 2 by 3. Refusing every such length would be easier to predict, but the ticket gives
-   no such limit.
+None.
 
 ## Rules that must always hold
 1. A pattern that sends two items to the same position is refused, with a pair that really
@@ -45,10 +36,12 @@
 19. The same call with the pattern's inverse restores any frame that was reordered. A frame is
     refused only if two of its items would share a place or the inverse wouldn't restore it, and so
     never if it's a whole number of periods.
-20. The time and memory that a frame takes grow only with its length and the period, and never with
-    the size of the shifts or the pattern's storage.
+20. The time and memory that a frame or the pattern for frames takes grow only with its length and
+    the period, and never with the size of the shifts or the pattern's storage.
 21. The sender for `a.runnable().then(b.runnable())` gives the very results of a sender for `a` that
     feeds one for `b`, tick for tick.
+22. The pattern for frames moves every item of every frame just as reordering that frame does. It's
+    refused just when that frame is, with the same report.
 
 ## Other rules
 - A delay is never negative, even if every item already moves later, as in 5 3 1.

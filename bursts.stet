@@ -5,7 +5,7 @@
 
 part of reorder
 
-// The items in a codeword, or the ticks in a burst.
+// The items in a codeword or a frame, or the ticks in a burst.
 pub type Length = Int where 1 <= it <= max_shift
 
 // How many items of a codeword its code can mend.

@@ -19,7 +19,7 @@ spec fn is_erased(damage: [Erasures], codeword: Int, place: Int) -> Bool {
 }
 
 // Returns each codeword that a burst hits, in ascending order, for a receiver to hand to its
-// decoder. The stream is endless, so a codeword may be negative.
+// decoder. The stream is endless, so a codeword may be negative. For a frame, see `for_frames`.
 pub fn Pattern.damage(
   self,
   codeword_size: Length,

@@ -45,7 +45,8 @@ spec fn shares_place(shifts: [Int], size: Int, pair: Collision) -> Bool {
 // is at position 0, and no delay is added. The same call with the inverse restores the frame.
 //
 // A frame that isn't a whole number of periods is refused if two of its items would share a place,
-// or if the inverse wouldn't restore it.
+// or if the inverse wouldn't restore it. Its items are then dropped, so ask `for_frames` first if
+// they can't be copied.
 pub fn Pattern.reorder_frame<T>(self, take frame: List<T>) -> List<T> fails FrameProblem {
   spec size = (old frame).size
   spec inverse = @inverse().shifts
@@ -97,8 +98,18 @@ pub fn Pattern.reorder_frame<T>(self, take frame: List<T>) -> List<T> fails Fram
   reordered
 }
 
+// Returns the pattern of frames of this size that are sent back to back. It moves each item to the
+// place in its own frame that `reorder_frame` does, so ask it about the bursts that frames survive.
+//
+// It's refused just when such a frame would be, and with the same report.
+pub fn Pattern.for_frames(self, size: Length) -> Pattern fails FrameProblem {
+  _ = @frame_sources(size)
+  shortened(List<Shift>.filled_by(size, item => @destination(item).floor_mod(size) - item))
+}
+
 // Returns the position of the item that goes to each place of a frame.
-fn Pattern.frame_sources(self, size: Size) -> List<Int> fails FrameProblem {
+fn Pattern.frame_sources(self, size: Int) -> List<Int> fails FrameProblem {
+  proved require 0 <= size <= max_shift
   claim if succeeds {
     result.size == size
       and (every item in 0..size { result[wrapped(@shifts, size, item)] == item })

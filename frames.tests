@@ -127,20 +127,17 @@ test "a frame of any length is restored, or refused for a real fault" (
   expect pattern.inverse().reorder_frame(sent) == numbers(size)
 }
 
-// The pattern to ask about frames of this size. There's only the stream's.
-fn framed(pattern: Pattern, _size: Length) -> Pattern fails FrameProblem { pattern }
-
 test "DVB's interleaver survives less in a short frame" {
   pattern = convolutional(12, 17)
-  expect framed(pattern, 4896).longest_burst_survived(204, 8) == :up_to(96)
-  expect framed(pattern, 2448).longest_burst_survived(204, 8) == :up_to(85)
-  expect framed(pattern, 204).longest_burst_survived(204, 8) == :up_to(8)
-  expect framed(pattern, 204) == identity()
+  expect pattern.for_frames(4896).longest_burst_survived(204, 8) == :up_to(96)
+  expect pattern.for_frames(2448).longest_burst_survived(204, 8) == :up_to(85)
+  expect pattern.for_frames(204).longest_burst_survived(204, 8) == :up_to(8)
+  expect pattern.for_frames(204) == identity()
 }
 
 test "the damage names the items that a frame lost" {
   // The frame is sent as ahfdbigec, so this loses h, f and d.
-  frames = framed(convolutional(3, 1), 9)
+  frames = convolutional(3, 1).for_frames(9)
   expect frames.damage(3, 1 + frames.delay(), 3)
     == [Erasures { codeword: 1, places: [0, 2] }, Erasures { codeword: 2, places: [1] }]
   expect frames.shifts == [0, 3, 6, 0, 3, -3, 0, -6, -3] and frames.delay() == 6
@@ -165,7 +162,7 @@ test "the answers about frames are what frames that are sent back to back do" (
   if size == 0 { return }
   pattern = from_shifts(plain.shifts_of(moves))
   sent = record(pattern, size, codeword_size) catch _ { return }
-  frames = framed(pattern, size)
+  frames = pattern.for_frames(size)
   expect frames.worst_burst(codeword_size, length).hits
     == plain.most_hit(sent, codeword_size, length)
   expect frames.quiet_time(codeword_size) == plain.quiet_time(sent, codeword_size)
@@ -180,11 +177,11 @@ test "the answers about frames are what frames that are sent back to back do" (
 
 test "a frame's length is refused with no items at stake" {
   pattern = transpose(2, 3)
-  expect framed(pattern, 4) fails :collision(Collision { first: 0, second: 2, destination: 0 })
-  expect framed(pattern, 8) fails :collision(Collision { first: 0, second: 7, destination: 0 })
-  expect framed(from_shifts([2, 2, 3, 1]), 6) fails :not_restored(4)
-  expect framed(pattern, each(6, 12)) == pattern
-  expect framed(pattern, 7).shifts == [0, 1, 2, -2, -1, 0, 0]
+  expect pattern.for_frames(4) fails :collision(Collision { first: 0, second: 2, destination: 0 })
+  expect pattern.for_frames(8) fails :collision(Collision { first: 0, second: 7, destination: 0 })
+  expect from_shifts([2, 2, 3, 1]).for_frames(6) fails :not_restored(4)
+  expect pattern.for_frames(each(6, 12)) == pattern
+  expect pattern.for_frames(7).shifts == [0, 1, 2, -2, -1, 0, 0]
 }
 
 test "the pattern for frames moves every item as its frame does, or is refused as that is" (
@@ -194,13 +191,17 @@ test "the pattern for frames moves every item as its frame does, or is refused a
   if size == 0 { return }
   pattern = from_shifts(plain.shifts_of(moves))
   sent = pattern.reorder_frame(numbers(size)) catch problem {
-    expect framed(pattern, size) fails problem
+    expect pattern.for_frames(size) fails problem
     return
   }
 
-  frames = framed(pattern, size)
+  frames = pattern.for_frames(size)
   for frame in -3..=3 {
     start = frame * size
     for place, item in sent { expect frames.destination(start + item) == start + place }
   }
+}
+
+test "the pattern for frames comes back at once under the widest shifts" {
+  expect from_shifts([max_shift, -max_shift]).for_frames(6).shifts == [4, 2, -2, 2, -2, -4]
 }

@@ -111,4 +111,10 @@ fn main() {
     sent = reorder.transpose(3000, 3000).reorder_frame(numbers(9_000_000))
     check(sent == List.filled_by(9_000_000, place => place % 3000 * 3000 + place / 3000), "frame")
   })
+
+  timed("the pattern for frames of 12 million items, and the bursts that they survive", () => {
+    frames = reorder.convolutional(12, 17).for_frames(204 * 60_000)
+    check(frames.period() == 204 * 60_000, "period")
+    check(frames.longest_burst_survived(204, 8) == :up_to(96), "burst")
+  })
 }
