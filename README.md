@@ -45,6 +45,7 @@ demo/main.stet sends a message through several interleavers, and shows how each 
 | `a.then(b)` | Moves each item by `a` and then by `b`. This isn't [two senders in series](#senders-in-series). |
 | `a.inverse()` | Puts each item back. |
 | `a.runnable()` | Is `a` with its delay added to every shift. |
+| `a.for_frames(size)` | Moves each item as `a.reorder_frame` does, in frames of that size that are sent back to back. |
 
 | To ask a pattern | |
 |-|-|
@@ -141,7 +142,7 @@ A frame whose length is a multiple of `period()` is never refused, and that incl
 | `:collision(pair)` | Two items would wrap round to the same place. |
 | `:not_restored(item)` | Each item would have its own place, but the inverse wouldn't put this one back. |
 
-The call takes the list and moves its items. You can still use the list afterward, at the cost of a copy, unless its items are of a `unique type`. A refusal drops those.
+The call takes the list and moves its items. You can still use the list afterward, at the cost of a copy, unless its items are of a `unique type`. A refusal drops those, so ask first. `pattern.for_frames(size)` needs no items, and refuses just the lengths that `reorder_frame` does, with the same report. It takes a size of 1 or more, and an empty frame needs no asking.
 
 ## Choosing an interleaver for a code
 Spread doesn't say which bursts of errors your code survives, so ask that directly. The stream is cut into codewords of `n` items before it's reordered: codeword `k` is positions `k × n` to `k × n + n − 1`, which are its places 0 to `n − 1`. `k` may be negative, and `n` needn't fit the period. A burst is a run of ticks, and hits the items that leave the sender on them, each at its destination plus the delay.
@@ -191,14 +192,41 @@ fn main() {
 | `quiet_time(n)` | The fewest clean ticks between two bursts that ensure that no codeword is hit by both. |
 | `damage(n, first_tick, length)` | Each `codeword` that this burst hits, with the `places` hit, both in ascending order. A receiver hands these to its decoder as erasures. |
 
+### Bursts on frames
+Those answers are for an endless stream. Wrapping round can bring a codeword's items back together, so for frames, ask `pattern.for_frames(size)` instead. That's the pattern of such frames sent back to back: frame `f` is the positions from `f × size` on, and `f` may be negative. Codewords are counted on from one frame to the next, so some lie across two frames unless `n` divides `size`.
+
+Place `p` of sent frame `f` leaves on tick `f × size + p + delay()`, where the delay is that of the pattern for frames. So add it when you ask for the damage, and take it off a worst burst's `first_tick`.
+
+```stet
+import streams/reorder
+
+fn main() {
+  // These delay lines survive bursts of 96 in a stream, with 8 mended in 204.
+  lines = reorder.convolutional(12, 17)
+  Console.print("{lines.for_frames(4896).longest_burst_survived(204, 8)}")  // up_to(96)
+  Console.print("{lines.for_frames(2448).longest_burst_survived(204, 8)}")  // up_to(85)
+  Console.print("{lines.for_frames(204).longest_burst_survived(204, 8)}")   // up_to(8)
+
+  // The frame abcdefghi is sent as ahfdbigec, and its places 1 to 3 are lost. Codewords are 3 long.
+  frames = reorder.convolutional(3, 1).for_frames(9)
+  damage = frames.damage(3, 1 + frames.delay(), 3)
+  Console.print("{damage.map(hit => (hit.codeword, hit.places))}")  // [(1, [0, 2]), (2, [1])]
+
+  // A length is refused as its frame would be, and no item is lost.
+  _ = reorder.transpose(2, 3).for_frames(8) catch :collision(pair) {
+    Console.print("items {pair.first} and {pair.second} collide")  // items 0 and 7 collide
+  }
+}
+```
+
 ## Sizes
 A shift can be up to ±2^60, and a larger one is refused with a `Problem`. A position can be up to ±2^62, and a number of rows, columns or lanes, or a reach, is from 1 to 2^60. Passing one that's out of range panics, so test outside input with `Position.of`, `Count.of` or `Reach.of`. A destination can be out of a position's range by as much as its shift. `transpose` refuses a block of more than 2^60 items with a `Problem`.
 
 A pattern takes 8 bytes for each item of its period, and calls take time roughly in proportion to that. For `spread`, multiply by the reach or the period, whichever is less. `then` works through the least common multiple of the two periods, which can be as large as their product. Nothing limits memory unless you do: call `a.then(b, max_period: n)` or `transpose(rows, columns, max_period: n)` to have a longer cycle refused, limit the lanes of `convolutional`, and look at `storage()` before you make a `Reorderer`. `Reorderer.undoing(pattern)` takes `pattern.receiver_storage()` slots, which can be many times more. Running out of memory stops the program, and a size can be in range and still do that.
 
-The time and memory that `reorder_frame` takes grow only with the frame's length and the period, and never with the size of the shifts or the storage. A frame of 12 million numbers takes about a quarter of a second, and 25 bytes for each item, counting the frame itself.
+The time and memory that `reorder_frame` takes grow only with the frame's length and the period, and never with the size of the shifts or the storage. A frame of 12 million numbers takes about a quarter of a second, and 25 bytes for each item, counting the frame itself. The time and memory of `for_frames` also grow only with those two. It takes at least 8 bytes for each item of a frame, even one that it refuses, so limit a size that comes from outside.
 
-A codeword or a burst is from 1 to 2^60 long, a code mends from 0 to 2^60 items, and a first tick is any position. These panic out of range too, so test them with `Length.of`, `Strength.of` and `Position.of`. Answers are exact even above 2^60, so a burst that's survived may be too long to pass back as a `Length`.
+A codeword, a burst or the size for `for_frames` is from 1 to 2^60 long, a code mends from 0 to 2^60 items, and a first tick is any position. These panic out of range too, so test them with `Length.of`, `Strength.of` and `Position.of`. Answers are exact even above 2^60, so a burst that's survived may be too long to pass back as a `Length`.
 
 - `worst_burst`, `longest_burst_survived` and `quiet_time` work through the least common multiple of `n` and the period. They're refused with a `Problem`, before any work, if that's over 2^60 or over a `max_period` that you pass. Their time is in proportion to that multiple, and the first two also sort each codeword, which takes up to 16 bytes for each of its items. A burst's length and the size of the shifts make no difference. `transpose(1000, 1000)` with `n` = 255 has a multiple of 51 million, and takes well under a second.
 - `damage` is never refused. Each call makes the inverse and sorts the items hit, so its time and memory grow only with the period and the burst's length: about 16 bytes a tick, and 60 more for each codeword hit.
@@ -229,7 +257,7 @@ A codeword or a burst is from 1 to 2^60 long, a code mends from 0 to 2^60 items,
 
 The proofs stop here:
 - They don't cover running out of memory.
-- The spread and the answers about bursts are for an endless stream, and not for frames. Wrapping round can bring a codeword's items back together: the delay lines above survive bursts of 96 in a stream, but only 85 in a frame of 2448, and 8 in a frame of 204. Don't use `damage` for a frame's erasures either, since it adds the delay and doesn't wrap round.
+- A pattern's spread and its answers about bursts are for an endless stream. For frames, ask the pattern that `for_frames` gives.
 - A `Reorderer` and `reorder_frame` are proved one item type at a time. proved.stet does that for `Int`, `F64`, `Text`, `Int?`, `List<u8>` and two sample records. Your own type runs the same code, but an ordinary release doesn't prove it again. The laws that a stream or a frame comes back whole and that no call panics use `Int` items.
 - Restoring needs the far end to get all that was sent: the whole frame, or every one of a sender's results from the first tick on, gaps included, and no other ticks. If some are left out or added, items can come back in the wrong order with nothing to report it.
 
