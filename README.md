@@ -213,7 +213,8 @@ fn main() {
   Console.print("{damage.map(hit => (hit.codeword, hit.places))}")  // [(1, [0, 2]), (2, [1])]
 
   // A length is refused as its frame would be, and no item is lost.
-  _ = reorder.transpose(2, 3).for_frames(8) catch :collision(pair) {
+  rows = reorder.transpose(2, 3)
+  _ = rows.for_frames(8) catch :collision(pair) {
     Console.print("items {pair.first} and {pair.second} collide")  // items 0 and 7 collide
   }
 }
