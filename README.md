@@ -254,12 +254,13 @@ A codeword, a burst or the size for `for_frames` is from 1 to 2^60 long, a code 
 - The answers about bursts use the very ticks on which a `Reorderer` gives out its items.
 - `reorder_frame` gives a list as long as the frame, with each item at its destination, wrapped round. The inverse never refuses that list, and turns it back into the frame.
 - A frame that's a whole number of periods is never refused. Any other length is checked on every call, and is refused just when two items would share a place or the inverse wouldn't put one back. The pair or the item that's reported really is at fault.
+- `for_frames(size)` moves every item of every frame, negative ones included, to the place in its own frame where `reorder_frame` puts it. It's refused just when a frame of that size is, and with the same report.
 - No call panics if its arguments are in range.
 
 The proofs stop here:
 - They don't cover running out of memory.
 - A pattern's spread and its answers about bursts are for an endless stream. For frames, ask the pattern that `for_frames` gives.
-- A `Reorderer` and `reorder_frame` are proved one item type at a time. proved.stet does that for `Int`, `F64`, `Text`, `Int?`, `List<u8>` and two sample records. Your own type runs the same code, but an ordinary release doesn't prove it again. The laws that a stream or a frame comes back whole and that no call panics use `Int` items.
+- A `Reorderer` and `reorder_frame` are proved one item type at a time. proved.stet does that for `Int`, `F64`, `Text`, `Int?`, `List<u8>` and two sample records. Your own type runs the same code, but an ordinary release doesn't prove it again. The laws that a stream or a frame comes back whole, that `for_frames` agrees with a frame and that no call panics use `Int` items.
 - Restoring needs the far end to get all that was sent: the whole frame, or every one of a sender's results from the first tick on, gaps included, and no other ticks. If some are left out or added, items can come back in the wrong order with nothing to report it.
 
 At run time, a `Position`, `Count`, `Reach`, `Length` or `Strength` that you pass is checked to be in range. A `Reorderer`, `worst_burst` and `longest_burst_survived` also keep a few checks that are proved never to fail. Because of those checks, `must not panic` rejects code that uses any of the three. Instead, write `must only panic explicitly`, or `claim never panics` on your own function.

@@ -24,6 +24,12 @@ pub spec fn wrapped(shifts: [Int], size: Int, position: Int) -> Int {
   phase_of(moved(shifts, position), size)
 }
 
+// Where the item at a position goes if frames are sent back to back: to its place in its own frame.
+pub spec fn sent_in_frames(shifts: [Int], size: Int, position: Int) -> Int {
+  item = phase_of(position, size)
+  position - item + wrapped(shifts, size, item)
+}
+
 // The inverse brings this item of a frame back to where it started.
 spec fn comes_back(shifts: [Int], inverse: [Int], size: Int, item: Int) -> Bool {
   wrapped(inverse, size, wrapped(shifts, size, item)) == item
@@ -65,6 +71,8 @@ pub fn Pattern.reorder_frame<T>(self, take frame: List<T>) -> List<T> fails Fram
     0 <= item < size and not comes_back(@shifts, inverse, size, item)
   }
 
+  claim if fails FrameProblem(problem) { @frame_sources(size) fails problem }
+
   prove every item in 0..size {
     if size % @period() == 0 { comes_back(@shifts, inverse, size, item) }
   } by {
@@ -103,8 +111,19 @@ pub fn Pattern.reorder_frame<T>(self, take frame: List<T>) -> List<T> fails Fram
 //
 // It's refused just when such a frame would be, and with the same report.
 pub fn Pattern.for_frames(self, size: Length) -> Pattern fails FrameProblem {
+  claim if succeeds {
+    every position: Int {
+      moved(result.shifts, position) == sent_in_frames(@shifts, size, position)
+    }
+  }
+
+  claim succeeds == every item in 0..size { comes_back(@shifts, @inverse().shifts, size, item) }
+  claim if fails FrameProblem(problem) { @frame_sources(size) fails problem }
+
   _ = @frame_sources(size)
-  shortened(List<Shift>.filled_by(size, item => @destination(item).floor_mod(size) - item))
+  shifts = List<Shift>.filled_by(size, item => @destination(item).floor_mod(size) - item)
+  prove every item in 0..size { landing(shifts, item) == wrapped(@shifts, size, item) }
+  shortened(shifts)
 }
 
 // Returns the position of the item that goes to each place of a frame.

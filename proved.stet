@@ -180,6 +180,21 @@ pub fn frame_round_trip(pattern: Pattern, frame: List<Int>) -> List<Int>? {
   pattern.inverse().reorder_frame(sent)
 }
 
+// The pattern for frames is refused just when a frame is, with the same report. Otherwise it sends
+// each item to the place where the reordered frame has it.
+pub fn frames_agree(pattern: Pattern, frame: List<Int>) -> Bool {
+  proved require frame.size > 0
+  claim succeeds and result
+
+  sent = pattern.reorder_frame(frame) catch refusal {
+    _ = pattern.for_frames(frame.size) catch problem { return problem == refusal }
+    return false
+  }
+
+  frames = pattern.for_frames(frame.size)
+  every at, item in frame { sent.get(frames.destination(at)) == item }
+}
+
 type Packet { readings: Map<Text, F64>, parts: List<Packet> }
 unique type Ticket { number: Int }
 
@@ -248,9 +263,10 @@ pub fn reorderers_never_panic(pattern: Pattern, edit reorderer: Reorderer<Int>, 
   _ = reorderer.is_empty()
 }
 
-pub fn frames_never_panic(pattern: Pattern, frame: List<Int>, problem: FrameProblem) {
+pub fn frames_never_panic(pattern: Pattern, frame: List<Int>, size: Length, problem: FrameProblem) {
   claim never panics
 
+  _ = pattern.for_frames(size) catch _ {}
   _ = pattern.reorder_frame(frame) catch _ {}
   _ = "{problem}"
 }
