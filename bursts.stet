@@ -291,8 +291,8 @@ fn Pattern.longest_burst_on(self, codeword_size: Length, codeword: Int, mends: S
 // Returns the fewest clean ticks between two bursts that ensure that no codeword is hit by both.
 // That's the longest that any codeword takes from its first departure to its last.
 //
-// This works through the least common multiple of the codeword's size and the period, and is
-// refused if that's over `max_period`. The default is also the highest limit.
+// It's refused if the least common multiple of the codeword's size and the period is over
+// `max_period`. The default is also the highest limit.
 pub fn Pattern.quiet_time(self, codeword_size: Length, max_period: Int = max_shift) -> Int
     fails Problem {
   spec schedule = @schedule()
@@ -309,6 +309,10 @@ pub fn Pattern.quiet_time(self, codeword_size: Length, max_period: Int = max_shi
   }
 
   codewords = @codewords_in_cycle(codeword_size, max_period)
+  if @is_worth_batching(codeword_size, codewords) {
+    return @quiet_time_in_batches(codeword_size, codewords)
+  }
+
   var widest = @span(codeword_size, 0)
   for codeword in 1..codewords {
     invariant every done in 0..codeword { schedule.leaves_within(codeword_size, done, widest) }

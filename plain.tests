@@ -142,6 +142,20 @@ pub fn quiet_time(sent: Recording, codeword_size: Int) -> Int {
   clean
 }
 
+// The ticks at which each codeword's items leave, in order, until the codewords and the pattern
+// repeat together. This suits cycles that are too long to record.
+pub fn departures(shifts: [Int], codeword_size: Int) -> List<List<Int>> {
+  ticks = max(0, -(shifts.min() else 0))
+  var found = List<List<Int>>()
+  while found.is_empty() or found.size * codeword_size % shifts.size != 0 {
+    start = found.size * codeword_size
+    leaving = List.filled_by(codeword_size, place => destination(shifts, start + place) + ticks)
+    found.push(leaving.sorted())
+  }
+
+  found
+}
+
 // Each codeword that a burst hits, with the places hit. This looks at the stream before position 0
 // too, which no recording shows.
 pub fn damage(

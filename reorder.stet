@@ -6,7 +6,7 @@
 
 pub module
 
-part period, blocks, algebra, timing, spread, bursts, damage, orbits, reorderer, frames
+part period, blocks, algebra, timing, spread, bursts, batches, damage, orbits, reorderer, frames
 part proofs/cycles
 part proofs/period
 part proofs/blocks

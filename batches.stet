@@ -1,0 +1,90 @@
+// Answers the questions about bursts where the cycle has many codewords.
+//
+// A codeword leaves just as any run of items does that starts in the same phase of the period. Move
+// all of a cycle's codewords back to their phases, and they overlap. So a batch of those that start
+// close together has few items between them, and one pass over those answers for the whole batch.
+
+part of reorder
+
+// Batches are quicker once each item is in about this many codewords.
+const least_overlap = 32
+
+// The codewords that start in a run of phases. The one at `slot` starts in phase `first + slot`,
+// and is -1 if none does.
+data Batch { first: Size, codewords: List<Int> }
+
+// The lowest and the highest destination of a run of items.
+data Extent { first: Destination, last: Destination }
+
+fn Pattern.is_worth_batching(self, codeword_size: Length, codewords: Int) -> Bool {
+  proved require 0 <= codewords * codeword_size <= max_shift
+
+  codewords * codeword_size / least_overlap > @period() + codeword_size
+}
+
+// Returns the lowest codeword that starts in each phase, or -1 if none does.
+fn Pattern.codewords_by_phase(self, codeword_size: Length, codewords: Int) -> List<Int> {
+  proved require 0 <= codewords * codeword_size <= max_shift
+
+  var by_phase = List.filled(@period(), -1)
+  for codeword in reverse 0..codewords {
+    by_phase[(codeword * codeword_size).floor_mod(@period())] = codeword
+  }
+
+  by_phase
+}
+
+// A batch is no wider than a codeword, so all of its codewords hold the item at its last slot.
+fn Batch.new(by_phase: [Int], first: Size, codeword_size: Length) -> Batch {
+  proved require first < by_phase.size
+
+  Batch { first, codewords: copy by_phase[first..min(first + codeword_size, by_phase.size)] }
+}
+
+fn Extent.joined(self, other: Extent) -> Extent {
+  Extent { first: min(@first, other.first), last: max(@last, other.last) }
+}
+
+fn Pattern.extent_of(self, item: Int) -> Extent {
+  proved require 0 <= item <= 2 * max_shift
+
+  destination = @destination(item)
+  Extent { first: destination, last: destination }
+}
+
+fn Pattern.quiet_time_in_batches(self, codeword_size: Length, codewords: Int) -> Int {
+  proved require 0 <= codewords * codeword_size <= max_shift
+
+  by_phase = @codewords_by_phase(codeword_size, codewords)
+  var widest = 0, first = 0
+  while first < by_phase.size {
+    batch = Batch.new(by_phase, first, codeword_size)
+    widest = max(widest, @widest_span(batch, codeword_size))
+    first += batch.codewords.size
+  }
+
+  widest
+}
+
+// Returns the longest span of a batch's codewords, or 0 if it has none. Each is a head, which ends
+// at the item that they all share, and a tail, which begins there.
+fn Pattern.widest_span(self, batch: Batch, codeword_size: Length) -> Int {
+  proved require 1 <= batch.codewords.size <= codeword_size
+
+  width = batch.codewords.size
+  pivot = batch.first + width - 1
+  var heads = List.filled(width, @extent_of(pivot))
+  for slot in reverse 0..width - 1 {
+    heads[slot] = @extent_of(batch.first + slot).joined(heads[slot + 1])
+  }
+
+  var tail = @extent_of(pivot), widest = 0
+  for item in pivot..batch.first + codeword_size - 1 { tail = tail.joined(@extent_of(item)) }
+  for slot, codeword in batch.codewords {
+    tail = tail.joined(@extent_of(batch.first + slot + codeword_size - 1))
+    whole = heads[slot].joined(tail)
+    if codeword >= 0 { widest = max(widest, whole.last - whole.first) }
+  }
+
+  widest
+}

@@ -1,0 +1,28 @@
+import random
+import ./plain { Move }
+
+// Periods and codewords of these sizes fall on both sides of `is_worth_batching`.
+type MediumSize = Int where 1 <= it <= 120
+
+// Few patterns would have codewords that tie, unless some are nearly in order.
+fn drawn_shifts(period: MediumSize, seed: u32) -> List<Int> {
+  var rng = random.new(seed)
+  (scatter, cycles) = (rng.choice([1, 3, 10, 128]) else 1, rng.below(3))
+  plain.shifts_of(List.filled_by(period, item => Move {
+    rank: u8(item + rng.below(scatter)),
+    cycles: rng.between(-cycles, cycles),
+  }))
+}
+
+test "a cycle is batched only if its codewords overlap a lot" {
+  expect not transpose(32, 32).is_worth_batching(128, 8)
+  expect not transpose(2, 3).is_worth_batching(8191, 6)
+  expect transpose(32, 32).is_worth_batching(127, 1024)
+}
+
+test "the quiet time is the same in batches" (period: MediumSize, size: MediumSize, seed: u32) {
+  pattern = from_shifts(drawn_shifts(period, seed))
+  spans = plain.departures(pattern.shifts, size).map(ticks => ticks[size - 1] - ticks[0])
+  expect pattern.quiet_time_in_batches(size, spans.size) == spans.max()
+  expect pattern.quiet_time(size) == spans.max()
+}
