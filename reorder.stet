@@ -6,7 +6,18 @@
 
 pub module
 
-part period, blocks, algebra, timing, spread, bursts, batches, damage, orbits, reorderer, frames
+part period
+part blocks
+part algebra
+part timing
+part spread
+part bursts
+part batches
+part tally
+part damage
+part orbits
+part reorderer
+part frames
 part proofs/cycles
 part proofs/period
 part proofs/blocks
