@@ -16,6 +16,9 @@ data Batch { first: Size, codewords: List<Int> }
 // The lowest and the highest destination of a run of items.
 data Extent { first: Destination, last: Destination }
 
+// An item of a batch, whose `offset` is counted from the batch's first phase.
+data Departure { offset: Int, destination: Destination }
+
 fn Pattern.is_worth_batching(self, codeword_size: Length, codewords: Int) -> Bool {
   proved require 0 <= codewords * codeword_size <= max_shift
 
@@ -87,4 +90,61 @@ fn Pattern.widest_span(self, batch: Batch, codeword_size: Length) -> Int {
   }
 
   widest
+}
+
+// Returns the items of a batch's codewords, in the order that they leave.
+fn Pattern.departures(self, batch: Batch, codeword_size: Length) -> List<Departure> {
+  var order = List.filled_by(batch.codewords.size + codeword_size - 1, offset => Departure {
+    offset,
+    destination: @destination(batch.first + offset),
+  })
+
+  order.sort_by_int(item => item.destination)
+  order
+}
+
+fn Tally.add_item(edit self, item: Departure, codeword_size: Length, amount: Int) {
+  @add(item.offset - codeword_size + 1, item.offset + 1, amount)
+}
+
+fn Pattern.longest_burst_in_batches(
+  self,
+  codeword_size: Length,
+  codewords: Int,
+  mends: Strength,
+) -> Int {
+  proved require 0 <= codewords * codeword_size <= max_shift, mends < codeword_size
+
+  by_phase = @codewords_by_phase(codeword_size, codewords)
+  var longest = @longest_burst_on(codeword_size, 0, mends), first = 0
+  while first < by_phase.size {
+    batch = Batch.new(by_phase, first, codeword_size)
+    longest = @longest_burst_in(batch, codeword_size, mends, longest)
+    first += batch.codewords.size
+  }
+
+  longest
+}
+
+// Returns the longest burst, up to a limit, that never hits more than `mends` items of any codeword
+// in a batch. A burst takes in each item in turn, and lets the oldest go while it hits too many.
+fn Pattern.longest_burst_in(
+  self,
+  batch: Batch,
+  codeword_size: Length,
+  mends: Strength,
+  limit: Int,
+) -> Int {
+  order = @departures(batch, codeword_size)
+  var tally = Tally.new(batch.codewords), oldest = 0, longest = limit
+  for newest in order {
+    tally.add_item(newest, codeword_size, 1)
+    while tally.leader().hits > mends {
+      longest = min(longest, newest.destination - order[oldest].destination)
+      tally.add_item(order[oldest], codeword_size, -1)
+      oldest += 1
+    }
+  }
+
+  longest
 }

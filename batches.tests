@@ -26,3 +26,18 @@ test "the quiet time is the same in batches" (period: MediumSize, size: MediumSi
   expect pattern.quiet_time_in_batches(size, spans.size) == spans.max()
   expect pattern.quiet_time(size) == spans.max()
 }
+
+test "the longest burst survived is the same in batches" (
+  period: MediumSize,
+  size: MediumSize,
+  strength: MediumSize,
+  seed: u32,
+) {
+  pattern = from_shifts(drawn_shifts(period, seed))
+  mends = strength % size
+  cycle = plain.departures(pattern.shifts, size)
+  longest = pattern.longest_burst_in_batches(size, cycle.size, mends)
+  expect cycle.all(ticks => plain.densest(ticks, longest).0 <= mends)
+  expect cycle.any(ticks => plain.densest(ticks, longest + 1).0 > mends)
+  expect pattern.longest_burst_survived(size, mends) == :up_to(longest)
+}

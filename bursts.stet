@@ -253,6 +253,10 @@ pub fn Pattern.longest_burst_survived(
     return :up_to(0)
   }
 
+  if @is_worth_batching(codeword_size, codewords) {
+    return :up_to(@longest_burst_in_batches(codeword_size, codewords, mends))
+  }
+
   var longest = @longest_burst_on(codeword_size, 0, mends)
   for codeword in 1..codewords {
     longest = min(longest, @longest_burst_on(codeword_size, codeword, mends))

@@ -156,6 +156,20 @@ pub fn departures(shifts: [Int], codeword_size: Int) -> List<List<Int>> {
   found
 }
 
+// The most of these ticks that a burst of this length covers, and the first on which one begins.
+pub fn densest(ticks: [Int], length: Int) -> (Int, Int) {
+  var most = 0, first_tick = 0
+  for at, start in ticks {
+    hits = ticks[at..].partition_point(tick => tick < start + length)
+    if hits > most {
+      most = hits
+      first_tick = start
+    }
+  }
+
+  (most, first_tick)
+}
+
 // Each codeword that a burst hits, with the places hit. This looks at the stream before position 0
 // too, which no recording shows.
 pub fn damage(
