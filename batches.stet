@@ -148,3 +148,47 @@ fn Pattern.longest_burst_in(
 
   longest
 }
+
+// Returns the lowest codeword, from 0, of which a burst of this length can hit the most items.
+fn Pattern.hardest_hit_in_batches(
+  self,
+  codeword_size: Length,
+  codewords: Int,
+  length: Length,
+) -> Score {
+  proved require 0 <= codewords * codeword_size <= max_shift
+
+  by_phase = @codewords_by_phase(codeword_size, codewords)
+  var hardest = Score { hits: 0, codeword: 0 }, first = 0
+  while first < by_phase.size {
+    batch = Batch.new(by_phase, first, codeword_size)
+    hardest = @hardest_hit_in(batch, codeword_size, length, hardest)
+    first += batch.codewords.size
+  }
+
+  hardest
+}
+
+// Returns the best score that a burst of this length makes in a batch, or else the one to beat. The
+// burst ends on each item in turn, and lets go of those that it no longer reaches.
+fn Pattern.hardest_hit_in(
+  self,
+  batch: Batch,
+  codeword_size: Length,
+  length: Length,
+  to_beat: Score,
+) -> Score {
+  order = @departures(batch, codeword_size)
+  var tally = Tally.new(batch.codewords), oldest = 0, hardest = to_beat
+  for newest in order {
+    tally.add_item(newest, codeword_size, 1)
+    while newest.destination - order[oldest].destination >= length {
+      tally.add_item(order[oldest], codeword_size, -1)
+      oldest += 1
+    }
+
+    if tally.leader().beats(hardest) { hardest = tally.leader() }
+  }
+
+  hardest
+}

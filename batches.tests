@@ -41,3 +41,32 @@ test "the longest burst survived is the same in batches" (
   expect cycle.any(ticks => plain.densest(ticks, longest + 1).0 > mends)
   expect pattern.longest_burst_survived(size, mends) == :up_to(longest)
 }
+
+test "the worst burst is the same in batches" (
+  period: MediumSize,
+  size: MediumSize,
+  length: MediumSize,
+  seed: u32,
+) {
+  pattern = from_shifts(drawn_shifts(period, seed))
+  cycle = plain.departures(pattern.shifts, size).map(ticks => plain.densest(ticks, length))
+  codeword = cycle.find_max_by(burst => burst.0) else panic("a cycle has a codeword")
+  (hits, first_tick) = cycle[codeword]
+  expect cycle[..codeword].all(burst => burst.0 < hits)
+  expect pattern.hardest_hit_in_batches(size, cycle.size, length) == Score { hits, codeword }
+  expect pattern.worst_burst(size, length) == WorstBurst { hits, codeword, first_tick }
+}
+
+test "batches are exact for the longest bursts and the widest shifts" {
+  // Even items leave about 2^61 ticks after odd ones, and the swap makes the period 128.
+  far = max_shift - 128
+  swap = block(List.filled_by(128, item => if item < 124 { item } else { item ^ 2 }))
+  pattern = from_shifts([far, -far]).then(swap)
+  cycle = plain.departures(pattern.shifts, 127)
+  expect pattern.is_worth_batching(127, cycle.size)
+  expect pattern.quiet_time(127) == cycle.map(ticks => ticks[126] - ticks[0]).max()
+  expect pattern.worst_burst(127, max_shift).hits == 64
+
+  shortest = cycle.flat_map(ticks => List.filled_by(63, at => ticks[at + 64] - ticks[at])).min()
+  expect shortest is some(length) and pattern.longest_burst_survived(127, 64) == :up_to(length)
+}

@@ -157,6 +157,11 @@ pub fn Pattern.worst_burst(
 
   codewords = @codewords_in_cycle(codeword_size, max_period)
   delay = @delay()
+  if @is_worth_batching(codeword_size, codewords) {
+    hardest = @hardest_hit_in_batches(codeword_size, codewords, length)
+    return @worst_burst_on(codeword_size, hardest.codeword, length, delay)
+  }
+
   var worst = @worst_burst_on(codeword_size, 0, length, delay)
   for codeword in 1..codewords {
     burst = @worst_burst_on(codeword_size, codeword, length, delay)
