@@ -19,6 +19,13 @@ data Extent { first: Destination, last: Destination }
 // An item of a batch, whose `offset` is counted from the batch's first phase.
 data Departure { offset: Int, destination: Destination }
 
+// The codewords and the pattern repeat together after this many codewords.
+spec fn Pattern.is_cycle(self, codeword_size: Int, codewords: Int) -> Bool {
+  codewords > 0
+    and codewords * codeword_size <= max_shift
+    and codewords * codeword_size % @period() == 0
+}
+
 fn Pattern.is_worth_batching(self, codeword_size: Length, codewords: Int) -> Bool {
   proved require 0 <= codewords * codeword_size <= max_shift
 
@@ -27,11 +34,28 @@ fn Pattern.is_worth_batching(self, codeword_size: Length, codewords: Int) -> Boo
 
 // Returns the lowest codeword that starts in each phase, or -1 if none does.
 fn Pattern.codewords_by_phase(self, codeword_size: Length, codewords: Int) -> List<Int> {
-  proved require 0 <= codewords * codeword_size <= max_shift
+  proved require @is_cycle(codeword_size, codewords)
+  claim result.size == @period() and is_by_phase(result, codeword_size)
 
+  spec period = @period()
   var by_phase = List.filled(@period(), -1)
   for codeword in reverse 0..codewords {
+    invariant every phase, found in by_phase {
+      found < codewords and (found < 0 or start_phase(period, codeword_size, found) == phase)
+    }
+
+    invariant every done in codeword..codewords {
+      0 <= by_phase[start_phase(period, codeword_size, done)] <= done
+    }
+
     by_phase[(codeword * codeword_size).floor_mod(@period())] = codeword
+  }
+
+  prove every codeword: Int {
+    lowest = by_phase[start_phase(period, codeword_size, codeword)]
+    lowest >= 0 and (codeword < 0 or lowest <= codeword)
+  } by {
+    start_phase_repeats(period, codeword_size, codewords, codeword)
   }
 
   by_phase
@@ -56,14 +80,41 @@ fn Pattern.extent_of(self, item: Int) -> Extent {
 }
 
 fn Pattern.quiet_time_in_batches(self, codeword_size: Length, codewords: Int) -> Int {
-  proved require 0 <= codewords * codeword_size <= max_shift
+  proved require @is_cycle(codeword_size, codewords)
+
+  spec schedule = @schedule()
+  claim every codeword: Int { schedule.leaves_within(codeword_size, codeword, result) }
+  claim any codeword: Int {
+    not schedule.leaves_within(codeword_size, codeword, result - 1)
+  }
 
   by_phase = @codewords_by_phase(codeword_size, codewords)
   var widest = 0, first = 0
   while first < by_phase.size {
+    invariant 0 <= first <= by_phase.size and widest >= 0
+    invariant every phase in 0..first {
+      by_phase[phase] < 0 or run_is_within(@shifts, phase, codeword_size, widest)
+    }
+
+    invariant any phase, codeword in by_phase {
+      codeword >= 0 and not run_is_within(@shifts, phase, codeword_size, widest - 1)
+    }
+
+    decreases by_phase.size - first
+
     batch = Batch.new(by_phase, first, codeword_size)
     widest = max(widest, @widest_span(batch, codeword_size))
     first += batch.codewords.size
+  }
+
+  prove every codeword: Int {
+    phase = start_phase(@period(), codeword_size, codeword)
+    schedule.leaves_within(codeword_size, codeword, widest)
+      and schedule.leaves_within(codeword_size, codeword, widest - 1)
+        == run_is_within(@shifts, phase, codeword_size, widest - 1)
+  } by {
+    spans_like_its_phase(schedule, codeword_size, codeword, widest)
+    spans_like_its_phase(schedule, codeword_size, codeword, widest - 1)
   }
 
   widest
@@ -73,19 +124,51 @@ fn Pattern.quiet_time_in_batches(self, codeword_size: Length, codewords: Int) ->
 // at the item that they all share, and a tail, which begins there.
 fn Pattern.widest_span(self, batch: Batch, codeword_size: Length) -> Int {
   proved require 1 <= batch.codewords.size <= codeword_size
+  claim every slot, codeword in batch.codewords {
+    codeword < 0 or run_is_within(@shifts, batch.first + slot, codeword_size, result)
+  }
+
+  claim result == 0 or any slot, codeword in batch.codewords {
+    codeword >= 0 and not run_is_within(@shifts, batch.first + slot, codeword_size, result - 1)
+  }
 
   width = batch.codewords.size
   pivot = batch.first + width - 1
   var heads = List.filled(width, @extent_of(pivot))
   for slot in reverse 0..width - 1 {
+    invariant every done in slot..width {
+      is_extent(@shifts, batch.first + done, pivot + 1, heads[done])
+    }
+
     heads[slot] = @extent_of(batch.first + slot).joined(heads[slot + 1])
   }
 
   var tail = @extent_of(pivot), widest = 0
-  for item in pivot..batch.first + codeword_size - 1 { tail = tail.joined(@extent_of(item)) }
+  for item in pivot..batch.first + codeword_size - 1 {
+    invariant is_extent(@shifts, pivot, max(item, pivot + 1), tail)
+
+    tail = tail.joined(@extent_of(item))
+  }
+
   for slot, codeword in batch.codewords {
+    invariant is_extent(
+      @shifts,
+      pivot,
+      max(batch.first + slot + codeword_size - 1, pivot + 1),
+      tail,
+    )
+    invariant every done in 0..slot {
+      batch.codewords[done] < 0 or run_is_within(@shifts, batch.first + done, codeword_size, widest)
+    }
+
+    invariant widest == 0 or any done in 0..slot {
+      batch.codewords[done] >= 0
+        and not run_is_within(@shifts, batch.first + done, codeword_size, widest - 1)
+    }
+
     tail = tail.joined(@extent_of(batch.first + slot + codeword_size - 1))
     whole = heads[slot].joined(tail)
+    prove is_extent(@shifts, batch.first + slot, batch.first + slot + codeword_size, whole)
     if codeword >= 0 { widest = max(widest, whole.last - whole.first) }
   }
 

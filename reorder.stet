@@ -27,7 +27,7 @@ part proofs/spread
 part proofs/orbits
 part proofs/slots, proofs/undoing
 part proofs/cost
-part proofs/bursts
+part proofs/bursts, proofs/batches
 part proofs/damage
 part proofs/frames
 
