@@ -186,7 +186,7 @@ fn Pattern.departures(self, batch: Batch, codeword_size: Length) -> List<Departu
   order
 }
 
-fn Tally.add_item(edit self, item: Departure, codeword_size: Length, amount: Int) {
+fn Tally.add_item(edit self, item: Departure, codeword_size: Length, amount: Step) {
   @add(item.offset - codeword_size + 1, item.offset + 1, amount)
 }
 

@@ -27,7 +27,7 @@ part proofs/spread
 part proofs/orbits
 part proofs/slots, proofs/undoing
 part proofs/cost
-part proofs/bursts, proofs/batches
+part proofs/bursts, proofs/batches, proofs/tally
 part proofs/damage
 part proofs/frames
 

@@ -9,6 +9,9 @@ part of reorder
 // A codeword, and how many of its items are hit.
 data Score { hits: Int, codeword: Int }
 
+// What an item does to a count, as a burst takes it in or lets it go.
+type Step = Int where -1 <= it <= 1
+
 // A slot with no codeword starts this far behind, so that it never leads one that has.
 const handicap = 1 << 60
 
@@ -18,7 +21,18 @@ data Node { change: Int, leader: Score }
 
 // The root is node 1, and the children of node `i` are `2i` and `2i + 1`. The second half of the
 // nodes are the slots.
-type Tally { nodes: List<Node> } where nodes.size >= 2
+type Tally {
+  nodes: List<Node>,
+
+  // These exist only in proofs.
+  codewords: ProofOnly<List<Int>>,
+  walks: ProofOnly<Int>,
+} where nodes.size >= 2
+  claim is_tree(@nodes) and has_slots(@nodes, @codewords)
+  claim 0 <= @walks < handicap and every node in @nodes { node.is_within(@walks) }
+  claim every slot in 0..@nodes.size / 2 { count_at(@nodes, slot) <= @walks }
+
+spec fn Tally.hits(self, slot: Int) -> Int { count_at(@nodes, slot) }
 
 // The lower codeword wins a tie.
 fn Score.beats(self, other: Score) -> Bool {
@@ -26,44 +40,121 @@ fn Score.beats(self, other: Score) -> Bool {
 }
 
 fn Node.followed_by(self, next: Node) -> Node {
+  proved require @is_within(handicap), next.is_within(handicap)
+  claim is_join(self, next, result)
+
   rival = Score { hits: @change + next.leader.hits, codeword: next.leader.codeword }
   Node { change: @change + next.change, leader: if rival.beats(@leader) { rival } else { @leader } }
 }
 
 // Makes a tally with no hits. A slot that has no codeword holds -1.
 fn Tally.new(codewords: [Int]) -> Tally {
+  claim result.codewords == codewords and result.walks == 0
+  claim every slot in 0..codewords.size { result.hits(slot) == 0 }
+
   var width = 1
-  while width < codewords.size { width *= 2 }
+  while width < codewords.size {
+    invariant is_power_of_two(width)
+
+    width *= 2
+  }
+
   unused = Node { change: 0, leader: Score { hits: -handicap, codeword: -1 } }
   var nodes = List.filled(2 * width, unused)
   for slot, codeword in codewords {
+    invariant every node in nodes { node.is_within(0) }
+    invariant has_slots(nodes, codewords[..slot])
+
     if codeword >= 0 { nodes[width + slot].leader = Score { hits: 0, codeword } }
   }
 
   for node in reverse 1..width {
+    invariant every each in nodes { each.is_within(0) }
+    invariant has_slots(nodes, codewords)
+    invariant every done in node..width { is_up_to_date(nodes, done) }
+
     nodes[node] = nodes[2 * node].followed_by(nodes[2 * node + 1])
   }
 
-  Tally { nodes }
+  prove every slot in 0..width { count_at(nodes, slot) == 0 } by {
+    counts_start_at_zero(nodes, slot)
+  }
+
+  Tally { nodes, codewords: proof_only(codewords), walks: proof_only(0) }
 }
 
 // Adds to the count of each slot in `from..to`. That run may go past either end.
-fn Tally.add(edit self, from: Int, to: Int, amount: Int) {
+fn Tally.add(edit self, from: Int, to: Int, amount: Step) {
+  proved require from <= to, @walks + 2 < handicap
+  claim @codewords == old @codewords and @walks <= old @walks + 2
+  claim every slot in 0..@codewords.size {
+    @hits(slot) == (old self).hits(slot) + if from <= slot < to { amount } else { 0 }
+  }
+
   @add_from(max(from, 0), amount)
   @add_from(max(to, 0), -amount)
 }
 
-fn Tally.add_from(edit self, slot: Int, amount: Int) {
+fn Tally.add_from(edit self, from: Int, amount: Step) {
+  proved require from >= 0, @walks + 1 < handicap
+  claim @codewords == old @codewords and @walks <= old @walks + 1
+  claim every slot in 0..@codewords.size {
+    @hits(slot) == (old self).hits(slot) + if slot >= from { amount } else { 0 }
+  }
+
   width = @nodes.size / 2
-  if slot >= width { return }
-  var node = width + slot
+  if from >= width { return }
+  spec before = @nodes
+  var node = width + from
+  @walks = proof_only(@walks + 1)
   @nodes[node].change += amount
   @nodes[node].leader.hits += amount
   while node > 1 {
+    invariant @nodes.size == before.size and 1 <= node < @nodes.size
+    invariant has_slots(@nodes, @codewords)
+    invariant every at in 0..width {
+      @nodes[width + at].change == before[width + at].change + if at == from { amount } else { 0 }
+    }
+
+    // Only this node's parent is out of date, and the nodes that it's made from are little changed.
+    invariant every other in 1..width { other == node / 2 or is_up_to_date(@nodes, other) }
+    invariant every other in 0..=node + 1 - node % 2 {
+      other == node or @nodes[other] == before[other]
+    }
+
+    invariant @nodes[node].change == before[node].change + amount
+      and -1 <= @nodes[node].leader.hits - before[node].leader.hits <= 1
+    invariant every each in @nodes { each.is_within(@walks) }
+    decreases node
+
     node /= 2
+    prove is_up_to_date(before, node)
     @nodes[node] = @nodes[2 * node].followed_by(@nodes[2 * node + 1])
+  }
+
+  prove every slot in 0..width {
+    count_at(@nodes, slot) == count_at(before, slot) + if slot >= from { amount } else { 0 }
+  } by {
+    counts_follow(before, @nodes, from, amount, slot)
   }
 }
 
-// Returns the lowest of the codewords that have the most hits.
-fn Tally.leader(self) -> Score { @nodes[1].leader }
+// Returns the lowest of the codewords that have the most hits. If there are no codewords, its hits
+// are negative.
+fn Tally.leader(self) -> Score {
+  claim every slot, codeword in @codewords {
+    codeword < 0 or not outranks(@hits(slot), codeword, result)
+  }
+
+  claim result.hits < 0 or any slot, codeword in @codewords {
+    codeword >= 0 and result.codeword == codeword and result.hits == @hits(slot)
+  }
+
+  proof node_sums_up(@nodes, 1, 0, @nodes.size / 2)
+  prove every slot in 0..@nodes.size / 2 {
+    leaf = @nodes[@nodes.size / 2 + slot]
+    hits_from(@nodes, 0, slot) == @hits(slot) + leaf.leader.hits - leaf.change
+  }
+
+  @nodes[1].leader
+}

@@ -1,0 +1,133 @@
+// Why the root of a tally has the leader.
+
+part of reorder
+
+spec fn is_power_of_two(number: Int) -> Bool {
+  number == 1 or (number > 1 and number % 2 == 0 and is_power_of_two(number / 2))
+}
+
+// The count at a slot, which is all the changes up to it.
+spec fn count_at(nodes: [Node], slot: Int) -> Int {
+  decreases slot + 1
+
+  if slot < 0 or slot >= nodes.size / 2 { return 0 }
+  count_at(nodes, slot - 1) + nodes[nodes.size / 2 + slot].change
+}
+
+spec fn outranks(hits: Int, codeword: Int, other: Score) -> Bool {
+  hits > other.hits or (hits == other.hits and codeword < other.codeword)
+}
+
+spec fn is_join(left: Node, right: Node, both: Node) -> Bool {
+  hits = left.change + right.leader.hits
+  both.change == left.change + right.change
+    and if outranks(hits, right.leader.codeword, left.leader) {
+      both.leader.hits == hits and both.leader.codeword == right.leader.codeword
+    } else {
+      both.leader == left.leader
+    }
+}
+
+spec fn is_up_to_date(nodes: [Node], node: Int) -> Bool {
+  1 <= node < nodes.size / 2 and is_join(nodes[2 * node], nodes[2 * node + 1], nodes[node])
+}
+
+spec fn is_tree(nodes: [Node]) -> Bool {
+  nodes.size % 2 == 0
+    and is_power_of_two(nodes.size / 2)
+    and every node in 1..nodes.size / 2 { is_up_to_date(nodes, node) }
+}
+
+// Each slot's node names its codeword, or has the handicap.
+spec fn has_slots(nodes: [Node], codewords: [Int]) -> Bool {
+  codewords.size <= nodes.size / 2 and every slot in 0..nodes.size / 2 {
+    leaf = nodes[nodes.size / 2 + slot]
+    if slot < codewords.size and codewords[slot] >= 0 {
+      leaf.leader.hits == leaf.change and leaf.leader.codeword == codewords[slot]
+    } else {
+      leaf.leader.hits == leaf.change - handicap
+    }
+  }
+}
+
+// A walk up the tree changes each number by at most 1, so none can overflow.
+spec fn Node.is_within(self, walks: Int) -> Bool {
+  -walks <= @change <= walks and -handicap - walks <= @leader.hits <= walks
+}
+
+// The hits of a slot, less any handicap, counted from just before the slot `from`.
+spec fn hits_from(nodes: [Node], from: Int, slot: Int) -> Int {
+  if slot < 0 or slot >= nodes.size / 2 { return 0 }
+  count_at(nodes, slot - 1) - count_at(nodes, from - 1) + nodes[nodes.size / 2 + slot].leader.hits
+}
+
+spec fn sums_up(nodes: [Node], from: Int, to: Int, node: Node) -> Bool {
+  width = nodes.size / 2
+  0 <= from < to <= width
+    and node.change == count_at(nodes, to - 1) - count_at(nodes, from - 1)
+    and (every slot in from..to {
+      not outranks(hits_from(nodes, from, slot), nodes[width + slot].leader.codeword, node.leader)
+    })
+    and any slot in from..to {
+      node.leader.hits == hits_from(nodes, from, slot)
+        and node.leader.codeword == nodes[width + slot].leader.codeword
+    }
+}
+
+proof fn halves_sum_up(
+  nodes: [Node],
+  from: Int,
+  middle: Int,
+  to: Int,
+  left: Node,
+  right: Node,
+  both: Node,
+) {
+  require sums_up(nodes, from, middle, left), sums_up(nodes, middle, to, right)
+  require is_join(left, right, both)
+  claim sums_up(nodes, from, to, both)
+
+  prove every slot in middle..to {
+    hits_from(nodes, from, slot) == left.change + hits_from(nodes, middle, slot)
+  }
+}
+
+// A node sums up the `span` slots below it.
+proof fn node_sums_up(nodes: [Node], node: Int, from: Int, span: Int) {
+  require is_tree(nodes), is_power_of_two(span), 1 <= node < nodes.size
+  require 0 <= from <= nodes.size / 2 - span, node * span == nodes.size / 2 + from
+  claim sums_up(nodes, from, from + span, nodes[node])
+  decreases span
+
+  if span > 1 {
+    half = span / 2
+    prove is_up_to_date(nodes, node)
+    node_sums_up(nodes, 2 * node, from, half)
+    node_sums_up(nodes, 2 * node + 1, from + half, half)
+    (left, right) = (nodes[2 * node], nodes[2 * node + 1])
+    halves_sum_up(nodes, from, from + half, from + span, left, right, nodes[node])
+  } else {
+    prove hits_from(nodes, from, from) == nodes[node].leader.hits
+  }
+}
+
+// Changing one slot changes the counts from there on.
+proof fn counts_follow(before: [Node], after: [Node], changed: Int, amount: Int, slot: Int) {
+  spec width = before.size / 2
+
+  require after.size == before.size, 0 <= changed, slot < width
+  require every at in 0..width {
+    after[width + at].change == before[width + at].change + if at == changed { amount } else { 0 }
+  }
+
+  claim count_at(after, slot) == count_at(before, slot) + if slot >= changed { amount } else { 0 }
+
+  decreases slot + 1
+
+  if slot >= 0 { counts_follow(before, after, changed, amount, slot - 1) }
+}
+
+proof fn counts_start_at_zero(nodes: [Node], slot: Int) {
+  require every node in nodes { node.change == 0 }
+  claim count_at(nodes, slot) == 0
+}
