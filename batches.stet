@@ -17,7 +17,7 @@ data Batch { first: Size, codewords: List<Int> }
 data Extent { first: Destination, last: Destination }
 
 // An item of a batch, whose `offset` is counted from the batch's first phase.
-data Departure { offset: Int, destination: Destination }
+data Departure { offset: Size, destination: Destination }
 
 // The codewords and the pattern repeat together after this many codewords.
 spec fn Pattern.is_cycle(self, codeword_size: Int, codewords: Int) -> Bool {
@@ -177,16 +177,30 @@ fn Pattern.widest_span(self, batch: Batch, codeword_size: Length) -> Int {
 
 // Returns the items of a batch's codewords, in the order that they leave.
 fn Pattern.departures(self, batch: Batch, codeword_size: Length) -> List<Departure> {
+  claim leave_in_order(result) and has_items(result, @shifts, batch, codeword_size)
+
   var order = List.filled_by(batch.codewords.size + codeword_size - 1, offset => Departure {
     offset,
     destination: @destination(batch.first + offset),
   })
 
+  spec listed = order
   order.sort_by_int(item => item.destination)
+  prove every slot in 0..batch.codewords.size {
+    every burst: Burst {
+      hits_among(order, slot, codeword_size, burst)
+        == run_hits(@shifts, batch.first + slot, codeword_size, burst)
+    }
+  } by {
+    listed_items_are_hit(listed, @shifts, batch.first, slot, codeword_size, burst)
+  }
+
   order
 }
 
 fn Tally.add_item(edit self, item: Departure, codeword_size: Length, amount: Step) {
+  proved require @walks + 2 < handicap
+
   @add(item.offset - codeword_size + 1, item.offset + 1, amount)
 }
 
@@ -196,14 +210,45 @@ fn Pattern.longest_burst_in_batches(
   codewords: Int,
   mends: Strength,
 ) -> Int {
-  proved require 0 <= codewords * codeword_size <= max_shift, mends < codeword_size
+  proved require @is_cycle(codeword_size, codewords), mends < codeword_size
+
+  spec schedule = @schedule()
+  claim result >= 0 and every codeword: Int {
+    schedule.hits_at_most(codeword_size, codeword, result, mends)
+  }
+
+  claim any codeword: Int {
+    not schedule.hits_at_most(codeword_size, codeword, result + 1, mends)
+  }
 
   by_phase = @codewords_by_phase(codeword_size, codewords)
   var longest = @longest_burst_on(codeword_size, 0, mends), first = 0
+  proof is_hit_like_its_phase(schedule, codeword_size, 0, longest + 1, mends)
   while first < by_phase.size {
+    invariant 0 <= first <= by_phase.size and longest >= 0
+    invariant every phase in 0..first {
+      by_phase[phase] < 0 or run_hits_at_most(@shifts, phase, codeword_size, longest, mends)
+    }
+
+    invariant any phase, codeword in by_phase {
+      codeword >= 0 and not run_hits_at_most(@shifts, phase, codeword_size, longest + 1, mends)
+    }
+
+    decreases by_phase.size - first
+
     batch = Batch.new(by_phase, first, codeword_size)
     longest = @longest_burst_in(batch, codeword_size, mends, longest)
     first += batch.codewords.size
+  }
+
+  prove every codeword: Int {
+    phase = start_phase(@period(), codeword_size, codeword)
+    schedule.hits_at_most(codeword_size, codeword, longest, mends)
+      and schedule.hits_at_most(codeword_size, codeword, longest + 1, mends)
+        == run_hits_at_most(@shifts, phase, codeword_size, longest + 1, mends)
+  } by {
+    is_hit_like_its_phase(schedule, codeword_size, codeword, longest, mends)
+    is_hit_like_its_phase(schedule, codeword_size, codeword, longest + 1, mends)
   }
 
   longest
@@ -218,14 +263,63 @@ fn Pattern.longest_burst_in(
   mends: Strength,
   limit: Int,
 ) -> Int {
+  proved require limit >= 0
+  claim 0 <= result <= limit
+  claim every slot, codeword in batch.codewords {
+    codeword < 0 or run_hits_at_most(@shifts, batch.first + slot, codeword_size, result, mends)
+  }
+
+  claim result == limit or any slot, codeword in batch.codewords {
+    codeword >= 0
+      and not run_hits_at_most(@shifts, batch.first + slot, codeword_size, result + 1, mends)
+  }
+
   order = @departures(batch, codeword_size)
   var tally = Tally.new(batch.codewords), oldest = 0, longest = limit
-  for newest in order {
+  for at, newest in order {
+    invariant tally.codewords == batch.codewords and tally.counts(order, oldest, at, codeword_size)
+    invariant 0 <= longest <= limit
+    invariant oldest == 0 or order[at - 1].destination - order[oldest - 1].destination >= longest
+    invariant every slot, codeword in batch.codewords {
+      codeword < 0 or at_most_among(order[..at], slot, codeword_size, longest, mends)
+    }
+
+    invariant longest == limit or any slot, codeword in batch.codewords {
+      codeword >= 0 and not at_most_among(order, slot, codeword_size, longest + 1, mends)
+    }
+
+    spec before = longest
     tally.add_item(newest, codeword_size, 1)
     while tally.leader().hits > mends {
+      invariant tally.codewords == batch.codewords
+        and tally.counts(order, oldest, at + 1, codeword_size)
+      invariant 0 <= longest <= before
+      invariant oldest == 0 or newest.destination - order[oldest - 1].destination >= longest
+      invariant longest == limit or any slot, codeword in batch.codewords {
+        codeword >= 0 and not at_most_among(order, slot, codeword_size, longest + 1, mends)
+      }
+
+      decreases at + 1 - oldest
+
+      prove oldest <= at
+      spec length = newest.destination - order[oldest].destination + 1
+      prove every slot in 0..batch.codewords.size {
+        not at_most_among(order, slot, codeword_size, length, tally.hits(slot) - 1)
+      } by {
+        held_items_are_hit(order, oldest, at, slot, codeword_size, length)
+      }
+
       longest = min(longest, newest.destination - order[oldest].destination)
       tally.add_item(order[oldest], codeword_size, -1)
       oldest += 1
+    }
+
+    prove every slot, codeword in batch.codewords {
+      if codeword >= 0 {
+        at_most_among(order[..at + 1], slot, codeword_size, longest, mends)
+      }
+    } by {
+      newest_is_within(order, oldest, at, slot, codeword_size, longest, mends)
     }
   }
 

@@ -77,3 +77,166 @@ proof fn spans_like_its_phase(schedule: Schedule, codeword_size: Int, codeword: 
       == schedule.leaves(codeword_size, codeword, item - phase) - codeword * codeword_size + phase
   }
 }
+
+// From here on a burst covers destinations, since a delay only moves it.
+spec fn run_hits(shifts: [Int], start: Int, size: Int, burst: Burst) -> Int {
+  range_list(0, size).count(place => burst.covers(moved(shifts, start + place)))
+}
+
+spec fn run_hits_at_most(shifts: [Int], start: Int, size: Int, length: Int, most: Int) -> Bool {
+  every burst: Burst {
+    if burst.length <= length { run_hits(shifts, start, size, burst) <= most }
+  }
+}
+
+proof fn is_hit_like_its_phase(
+  schedule: Schedule,
+  codeword_size: Int,
+  codeword: Int,
+  length: Int,
+  most: Int,
+) {
+  require schedule.shifts.size > 0
+
+  spec phase = start_phase(schedule.shifts.size, codeword_size, codeword)
+  claim schedule.hits_at_most(codeword_size, codeword, length, most)
+    == run_hits_at_most(schedule.shifts, phase, codeword_size, length, most)
+
+  leaves_like_its_phase(schedule, codeword_size, codeword)
+  later = codeword * codeword_size - phase + schedule.delay
+  if schedule.hits_at_most(codeword_size, codeword, length, most) {
+    prove every burst: Burst {
+      if burst.length <= length {
+        run_hits(schedule.shifts, phase, codeword_size, burst) <= most
+      }
+    } by {
+      same = Burst { first_tick: burst.first_tick + later, length: burst.length }
+      prove run_hits(schedule.shifts, phase, codeword_size, burst)
+        == schedule.hits(codeword_size, codeword, same)
+    }
+  }
+
+  if run_hits_at_most(schedule.shifts, phase, codeword_size, length, most) {
+    prove every burst: Burst {
+      if burst.length <= length { schedule.hits(codeword_size, codeword, burst) <= most }
+    } by {
+      same = Burst { first_tick: burst.first_tick - later, length: burst.length }
+      prove schedule.hits(codeword_size, codeword, burst)
+        == run_hits(schedule.shifts, phase, codeword_size, same)
+    }
+  }
+}
+
+// How many of these items are in the codeword at a slot.
+spec fn held(items: [Departure], slot: Int, size: Int) -> Int {
+  items.count(item => slot <= item.offset < slot + size)
+}
+
+// How many of those a burst hits.
+spec fn hits_among(items: [Departure], slot: Int, size: Int, burst: Burst) -> Int {
+  items.count(item => slot <= item.offset < slot + size and burst.covers(item.destination))
+}
+
+spec fn at_most_among(items: [Departure], slot: Int, size: Int, length: Int, most: Int) -> Bool {
+  every burst: Burst {
+    if burst.length <= length { hits_among(items, slot, size, burst) <= most }
+  }
+}
+
+spec fn leave_in_order(order: [Departure]) -> Bool {
+  order.sorted((a, b) => a.destination < b.destination)
+}
+
+// These are all the items of the batch's codewords, as far as any burst can tell.
+spec fn has_items(order: [Departure], shifts: [Int], batch: Batch, size: Int) -> Bool {
+  every slot in 0..batch.codewords.size {
+    every burst: Burst {
+      hits_among(order, slot, size, burst) == run_hits(shifts, batch.first + slot, size, burst)
+    }
+  }
+}
+
+proof fn listed_items_are_hit(
+  items: [Departure],
+  shifts: [Int],
+  first: Int,
+  slot: Int,
+  size: Int,
+  burst: Burst,
+) {
+  require 0 <= slot <= slot + size <= items.size
+  require every offset, item in items {
+    item.offset == offset and item.destination == moved(shifts, first + offset)
+  }
+
+  claim hits_among(items, slot, size, burst) == run_hits(shifts, first + slot, size, burst)
+
+  prove hits_among(items[..slot], slot, size, burst) == 0
+  prove hits_among(items[slot + size..], slot, size, burst) == 0
+  prove hits_among(items[slot..slot + size], slot, size, burst)
+    == run_hits(shifts, first + slot, size, burst)
+}
+
+// The tally counts the items `oldest..end`, each of which was added, as those before were too and
+// then taken away.
+spec fn Tally.counts(self, order: [Departure], oldest: Int, end: Int, size: Int) -> Bool {
+  0 <= oldest <= end <= order.size
+    and @walks <= 2 * (oldest + end)
+    and every slot in 0..@codewords.size { @hits(slot) == held(order[oldest..end], slot, size) }
+}
+
+// A burst that hits the newest item can't reach back before the oldest.
+proof fn newest_is_within(
+  order: [Departure],
+  oldest: Int,
+  newest: Int,
+  slot: Int,
+  size: Int,
+  length: Int,
+  most: Int,
+) {
+  require leave_in_order(order), 0 <= newest < order.size, 0 <= oldest <= newest + 1
+  require oldest == 0 or order[newest].destination - order[oldest - 1].destination >= length
+  require at_most_among(order[..newest], slot, size, length, most)
+  require held(order[oldest..newest + 1], slot, size) <= most
+  claim at_most_among(order[..newest + 1], slot, size, length, most)
+
+  prove every burst: Burst {
+    if burst.length <= length { hits_among(order[..newest + 1], slot, size, burst) <= most }
+  } by {
+    if burst.covers(order[newest].destination) {
+      prove every item in order[..oldest] { not burst.covers(item.destination) }
+      prove hits_among(order[..oldest], slot, size, burst) == 0
+      prove hits_among(order[oldest..newest + 1], slot, size, burst) <= most
+    } else {
+      prove hits_among(order[..newest + 1], slot, size, burst)
+        == hits_among(order[..newest], slot, size, burst)
+    }
+  }
+}
+
+// A burst from the oldest item to the newest hits all those between.
+proof fn held_items_are_hit(
+  order: [Departure],
+  oldest: Int,
+  newest: Int,
+  slot: Int,
+  size: Int,
+  length: Int,
+) {
+  require leave_in_order(order), 0 <= oldest <= newest < order.size
+  require order[newest].destination - order[oldest].destination < length
+  claim not at_most_among(
+    order,
+    slot,
+    size,
+    length,
+    held(order[oldest..newest + 1], slot, size) - 1,
+  )
+
+  burst = Burst { first_tick: order[oldest].destination, length }
+  run = order[oldest..newest + 1]
+  prove every item in run { burst.covers(item.destination) }
+  prove hits_among(run, slot, size, burst) == held(run, slot, size)
+  prove hits_among(order, slot, size, burst) >= hits_among(run, slot, size, burst)
+}
