@@ -333,14 +333,51 @@ fn Pattern.hardest_hit_in_batches(
   codewords: Int,
   length: Length,
 ) -> Score {
-  proved require 0 <= codewords * codeword_size <= max_shift
+  proved require @is_cycle(codeword_size, codewords)
+
+  spec schedule = @schedule()
+  claim result.codeword >= 0 and result.codeword * codeword_size <= max_shift
+  claim not schedule.hits_at_most(codeword_size, result.codeword, length, result.hits - 1)
+  claim every codeword: Int {
+    schedule.hits_at_most(codeword_size, codeword, length, result.hits)
+  }
+
+  claim every lower in 0..result.codeword {
+    schedule.hits_at_most(codeword_size, lower, length, result.hits - 1)
+  }
 
   by_phase = @codewords_by_phase(codeword_size, codewords)
   var hardest = Score { hits: 0, codeword: 0 }, first = 0
   while first < by_phase.size {
+    invariant 0 <= first <= by_phase.size and hardest.codeword >= 0 and not outranks(0, 0, hardest)
+    invariant every phase in 0..first {
+      by_phase[phase] < 0
+        or run_hits_at_most(@shifts, phase, codeword_size, length, hardest.allows(by_phase[phase]))
+    }
+
+    invariant hardest == Score { hits: 0, codeword: 0 } or any phase, codeword in by_phase {
+      codeword >= 0
+        and codeword == hardest.codeword
+        and not run_hits_at_most(@shifts, phase, codeword_size, length, hardest.hits - 1)
+    }
+
+    decreases by_phase.size - first
+
     batch = Batch.new(by_phase, first, codeword_size)
     hardest = @hardest_hit_in(batch, codeword_size, length, hardest)
     first += batch.codewords.size
+  }
+
+  prove schedule.hits(codeword_size, 0, Burst { first_tick: 0, length }) >= 0
+  proof is_hit_like_its_phase(schedule, codeword_size, hardest.codeword, length, hardest.hits - 1)
+  prove every codeword: Int {
+    schedule.hits_at_most(codeword_size, codeword, length, hardest.hits)
+      and if 0 <= codeword < hardest.codeword {
+        schedule.hits_at_most(codeword_size, codeword, length, hardest.hits - 1)
+      }
+  } by {
+    is_hit_like_its_phase(schedule, codeword_size, codeword, length, hardest.hits)
+    is_hit_like_its_phase(schedule, codeword_size, codeword, length, hardest.hits - 1)
   }
 
   hardest
@@ -355,16 +392,68 @@ fn Pattern.hardest_hit_in(
   length: Length,
   to_beat: Score,
 ) -> Score {
+  proved require to_beat.codeword >= 0, not outranks(0, 0, to_beat)
+  claim not to_beat.beats(result)
+  claim every slot, codeword in batch.codewords {
+    codeword < 0
+      or run_hits_at_most(
+        @shifts,
+        batch.first + slot,
+        codeword_size,
+        length,
+        result.allows(codeword),
+      )
+  }
+
+  claim result == to_beat or any slot, codeword in batch.codewords {
+    codeword >= 0
+      and codeword == result.codeword
+      and not run_hits_at_most(@shifts, batch.first + slot, codeword_size, length, result.hits - 1)
+  }
+
   order = @departures(batch, codeword_size)
   var tally = Tally.new(batch.codewords), oldest = 0, hardest = to_beat
-  for newest in order {
+  for at, newest in order {
+    invariant tally.codewords == batch.codewords and tally.counts(order, oldest, at, codeword_size)
+    invariant not to_beat.beats(hardest)
+    invariant oldest == 0 or order[at - 1].destination - order[oldest - 1].destination >= length
+    invariant every slot, codeword in batch.codewords {
+      codeword < 0
+        or at_most_among(order[..at], slot, codeword_size, length, hardest.allows(codeword))
+    }
+
+    invariant hardest == to_beat or any slot, codeword in batch.codewords {
+      codeword >= 0
+        and codeword == hardest.codeword
+        and not at_most_among(order, slot, codeword_size, length, hardest.hits - 1)
+    }
+
     tally.add_item(newest, codeword_size, 1)
     while newest.destination - order[oldest].destination >= length {
+      invariant tally.codewords == batch.codewords
+        and tally.counts(order, oldest, at + 1, codeword_size)
+      invariant oldest <= at
+      invariant oldest == 0 or newest.destination - order[oldest - 1].destination >= length
+      decreases at - oldest
+
       tally.add_item(order[oldest], codeword_size, -1)
       oldest += 1
     }
 
+    prove every slot in 0..batch.codewords.size {
+      not at_most_among(order, slot, codeword_size, length, tally.hits(slot) - 1)
+    } by {
+      held_items_are_hit(order, oldest, at, slot, codeword_size, length)
+    }
+
     if tally.leader().beats(hardest) { hardest = tally.leader() }
+    prove every slot, codeword in batch.codewords {
+      if codeword >= 0 {
+        at_most_among(order[..at + 1], slot, codeword_size, length, hardest.allows(codeword))
+      }
+    } by {
+      newest_is_within(order, oldest, at, slot, codeword_size, length, hardest.allows(codeword))
+    }
   }
 
   hardest

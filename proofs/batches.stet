@@ -240,3 +240,8 @@ proof fn held_items_are_hit(
   prove hits_among(run, slot, size, burst) == held(run, slot, size)
   prove hits_among(order, slot, size, burst) >= hits_among(run, slot, size, burst)
 }
+
+// The most hits that a codeword can have, if it doesn't beat this score.
+spec fn Score.allows(self, codeword: Int) -> Int {
+  if codeword < @codeword { @hits - 1 } else { @hits }
+}
