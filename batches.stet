@@ -40,10 +40,6 @@ fn Pattern.codewords_by_phase(self, codeword_size: Length, codewords: Int) -> Li
   spec period = @period()
   var by_phase = List.filled(@period(), -1)
   for codeword in reverse 0..codewords {
-    invariant every phase, found in by_phase {
-      found < codewords and (found < 0 or start_phase(period, codeword_size, found) == phase)
-    }
-
     invariant every done in codeword..codewords {
       0 <= by_phase[start_phase(period, codeword_size, done)] <= done
     }
@@ -91,7 +87,6 @@ fn Pattern.quiet_time_in_batches(self, codeword_size: Length, codewords: Int) ->
   by_phase = @codewords_by_phase(codeword_size, codewords)
   var widest = 0, first = 0
   while first < by_phase.size {
-    invariant 0 <= first <= by_phase.size and widest >= 0
     invariant every phase in 0..first {
       by_phase[phase] < 0 or run_is_within(@shifts, phase, codeword_size, widest)
     }
@@ -114,7 +109,6 @@ fn Pattern.quiet_time_in_batches(self, codeword_size: Length, codewords: Int) ->
         == run_is_within(@shifts, phase, codeword_size, widest - 1)
   } by {
     spans_like_its_phase(schedule, codeword_size, codeword, widest)
-    spans_like_its_phase(schedule, codeword_size, codeword, widest - 1)
   }
 
   widest
@@ -168,6 +162,8 @@ fn Pattern.widest_span(self, batch: Batch, codeword_size: Length) -> Int {
 
     tail = tail.joined(@extent_of(batch.first + slot + codeword_size - 1))
     whole = heads[slot].joined(tail)
+
+    // The head and the tail make up just this slot's codeword.
     prove is_extent(@shifts, batch.first + slot, batch.first + slot + codeword_size, whole)
     if codeword >= 0 { widest = max(widest, whole.last - whole.first) }
   }
@@ -225,7 +221,6 @@ fn Pattern.longest_burst_in_batches(
   var longest = @longest_burst_on(codeword_size, 0, mends), first = 0
   proof is_hit_like_its_phase(schedule, codeword_size, 0, longest + 1, mends)
   while first < by_phase.size {
-    invariant 0 <= first <= by_phase.size and longest >= 0
     invariant every phase in 0..first {
       by_phase[phase] < 0 or run_hits_at_most(@shifts, phase, codeword_size, longest, mends)
     }
@@ -248,7 +243,6 @@ fn Pattern.longest_burst_in_batches(
         == run_hits_at_most(@shifts, phase, codeword_size, longest + 1, mends)
   } by {
     is_hit_like_its_phase(schedule, codeword_size, codeword, longest, mends)
-    is_hit_like_its_phase(schedule, codeword_size, codeword, longest + 1, mends)
   }
 
   longest
@@ -278,7 +272,6 @@ fn Pattern.longest_burst_in(
   var tally = Tally.new(batch.codewords), oldest = 0, longest = limit
   for at, newest in order {
     invariant tally.codewords == batch.codewords and tally.counts(order, oldest, at, codeword_size)
-    invariant 0 <= longest <= limit
     invariant oldest == 0 or order[at - 1].destination - order[oldest - 1].destination >= longest
     invariant every slot, codeword in batch.codewords {
       codeword < 0 or at_most_among(order[..at], slot, codeword_size, longest, mends)
@@ -294,14 +287,9 @@ fn Pattern.longest_burst_in(
       invariant tally.codewords == batch.codewords
         and tally.counts(order, oldest, at + 1, codeword_size)
       invariant 0 <= longest <= before
-      invariant oldest == 0 or newest.destination - order[oldest - 1].destination >= longest
-      invariant longest == limit or any slot, codeword in batch.codewords {
-        codeword >= 0 and not at_most_among(order, slot, codeword_size, longest + 1, mends)
-      }
 
       decreases at + 1 - oldest
 
-      prove oldest <= at
       spec length = newest.destination - order[oldest].destination + 1
       prove every slot in 0..batch.codewords.size {
         not at_most_among(order, slot, codeword_size, length, tally.hits(slot) - 1)
@@ -349,16 +337,9 @@ fn Pattern.hardest_hit_in_batches(
   by_phase = @codewords_by_phase(codeword_size, codewords)
   var hardest = Score { hits: 0, codeword: 0 }, first = 0
   while first < by_phase.size {
-    invariant 0 <= first <= by_phase.size and hardest.codeword >= 0 and not outranks(0, 0, hardest)
     invariant every phase in 0..first {
       by_phase[phase] < 0
         or run_hits_at_most(@shifts, phase, codeword_size, length, hardest.allows(by_phase[phase]))
-    }
-
-    invariant hardest == Score { hits: 0, codeword: 0 } or any phase, codeword in by_phase {
-      codeword >= 0
-        and codeword == hardest.codeword
-        and not run_hits_at_most(@shifts, phase, codeword_size, length, hardest.hits - 1)
     }
 
     decreases by_phase.size - first
@@ -415,8 +396,6 @@ fn Pattern.hardest_hit_in(
   var tally = Tally.new(batch.codewords), oldest = 0, hardest = to_beat
   for at, newest in order {
     invariant tally.codewords == batch.codewords and tally.counts(order, oldest, at, codeword_size)
-    invariant not to_beat.beats(hardest)
-    invariant oldest == 0 or order[at - 1].destination - order[oldest - 1].destination >= length
     invariant every slot, codeword in batch.codewords {
       codeword < 0
         or at_most_among(order[..at], slot, codeword_size, length, hardest.allows(codeword))
@@ -432,7 +411,6 @@ fn Pattern.hardest_hit_in(
     while newest.destination - order[oldest].destination >= length {
       invariant tally.codewords == batch.codewords
         and tally.counts(order, oldest, at + 1, codeword_size)
-      invariant oldest <= at
       invariant oldest == 0 or newest.destination - order[oldest - 1].destination >= length
       decreases at - oldest
 

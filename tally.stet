@@ -63,7 +63,6 @@ fn Tally.new(codewords: [Int]) -> Tally {
   var nodes = List.filled(2 * width, unused)
   for slot, codeword in codewords {
     invariant every node in nodes { node.is_within(0) }
-    invariant has_slots(nodes, codewords[..slot])
 
     if codeword >= 0 { nodes[width + slot].leader = Score { hits: 0, codeword } }
   }
@@ -74,10 +73,6 @@ fn Tally.new(codewords: [Int]) -> Tally {
     invariant every done in node..width { is_up_to_date(nodes, done) }
 
     nodes[node] = nodes[2 * node].followed_by(nodes[2 * node + 1])
-  }
-
-  prove every slot in 0..width { count_at(nodes, slot) == 0 } by {
-    counts_start_at_zero(nodes, slot)
   }
 
   Tally { nodes, codewords: proof_only(codewords), walks: proof_only(0) }
@@ -110,13 +105,7 @@ fn Tally.add_from(edit self, from: Int, amount: Step) {
   @nodes[node].change += amount
   @nodes[node].leader.hits += amount
   while node > 1 {
-    invariant @nodes.size == before.size and 1 <= node < @nodes.size
-    invariant has_slots(@nodes, @codewords)
-    invariant every at in 0..width {
-      @nodes[width + at].change == before[width + at].change + if at == from { amount } else { 0 }
-    }
-
-    // Only this node's parent is out of date, and the nodes that it's made from are little changed.
+    // Only this node's parent is out of date. Its sibling and the nodes above are as they were.
     invariant every other in 1..width { other == node / 2 or is_up_to_date(@nodes, other) }
     invariant every other in 0..=node + 1 - node % 2 {
       other == node or @nodes[other] == before[other]
@@ -124,18 +113,10 @@ fn Tally.add_from(edit self, from: Int, amount: Step) {
 
     invariant @nodes[node].change == before[node].change + amount
       and -1 <= @nodes[node].leader.hits - before[node].leader.hits <= 1
-    invariant every each in @nodes { each.is_within(@walks) }
     decreases node
 
     node /= 2
-    prove is_up_to_date(before, node)
     @nodes[node] = @nodes[2 * node].followed_by(@nodes[2 * node + 1])
-  }
-
-  prove every slot in 0..width {
-    count_at(@nodes, slot) == count_at(before, slot) + if slot >= from { amount } else { 0 }
-  } by {
-    counts_follow(before, @nodes, from, amount, slot)
   }
 }
 

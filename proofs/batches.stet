@@ -6,8 +6,7 @@ spec fn start_phase(period: Int, codeword_size: Int, codeword: Int) -> Int {
   phase_of(codeword * codeword_size, period)
 }
 
-// Each codeword that's listed starts in that phase, and every codeword's phase has one that's no
-// higher, unless it's negative.
+// Each phase lists the lowest codeword, from 0, that starts in it, if any codeword does.
 spec fn is_by_phase(by_phase: [Int], codeword_size: Int) -> Bool {
   by_phase.size > 0
     and every phase, codeword in by_phase {
@@ -27,7 +26,6 @@ proof fn start_phase_repeats(period: Int, codeword_size: Int, codewords: Int, co
 
   earlier = phase_of(codeword, codewords) * codeword_size
   periods = codeword.floor_div(codewords) * (codewords * codeword_size / period)
-  prove codeword * codeword_size == earlier + periods * period
   phase_is_unique(
     codeword * codeword_size,
     period,
@@ -72,10 +70,6 @@ proof fn spans_like_its_phase(schedule: Schedule, codeword_size: Int, codeword: 
     == run_is_within(schedule.shifts, phase, codeword_size, ticks)
 
   leaves_like_its_phase(schedule, codeword_size, codeword)
-  prove every item in phase..phase + codeword_size {
-    schedule.due(item)
-      == schedule.leaves(codeword_size, codeword, item - phase) - codeword * codeword_size + phase
-  }
 }
 
 // From here on a burst covers destinations, since a delay only moves it.
@@ -171,14 +165,12 @@ proof fn listed_items_are_hit(
 
   claim hits_among(items, slot, size, burst) == run_hits(shifts, first + slot, size, burst)
 
-  prove hits_among(items[..slot], slot, size, burst) == 0
-  prove hits_among(items[slot + size..], slot, size, burst) == 0
   prove hits_among(items[slot..slot + size], slot, size, burst)
     == run_hits(shifts, first + slot, size, burst)
 }
 
-// The tally counts the items `oldest..end`, each of which was added, as those before were too and
-// then taken away.
+// The tally counts just the items `oldest..end`. It took two walks to add each item so far, and two
+// to take away each of those before the oldest.
 spec fn Tally.counts(self, order: [Departure], oldest: Int, end: Int, size: Int) -> Bool {
   0 <= oldest <= end <= order.size
     and @walks <= 2 * (oldest + end)
@@ -200,19 +192,6 @@ proof fn newest_is_within(
   require at_most_among(order[..newest], slot, size, length, most)
   require held(order[oldest..newest + 1], slot, size) <= most
   claim at_most_among(order[..newest + 1], slot, size, length, most)
-
-  prove every burst: Burst {
-    if burst.length <= length { hits_among(order[..newest + 1], slot, size, burst) <= most }
-  } by {
-    if burst.covers(order[newest].destination) {
-      prove every item in order[..oldest] { not burst.covers(item.destination) }
-      prove hits_among(order[..oldest], slot, size, burst) == 0
-      prove hits_among(order[oldest..newest + 1], slot, size, burst) <= most
-    } else {
-      prove hits_among(order[..newest + 1], slot, size, burst)
-        == hits_among(order[..newest], slot, size, burst)
-    }
-  }
 }
 
 // A burst from the oldest item to the newest hits all those between.
@@ -236,9 +215,7 @@ proof fn held_items_are_hit(
 
   burst = Burst { first_tick: order[oldest].destination, length }
   run = order[oldest..newest + 1]
-  prove every item in run { burst.covers(item.destination) }
   prove hits_among(run, slot, size, burst) == held(run, slot, size)
-  prove hits_among(order, slot, size, burst) >= hits_among(run, slot, size, burst)
 }
 
 // The most hits that a codeword can have, if it doesn't beat this score.

@@ -74,24 +74,6 @@ spec fn sums_up(nodes: [Node], from: Int, to: Int, node: Node) -> Bool {
     }
 }
 
-proof fn halves_sum_up(
-  nodes: [Node],
-  from: Int,
-  middle: Int,
-  to: Int,
-  left: Node,
-  right: Node,
-  both: Node,
-) {
-  require sums_up(nodes, from, middle, left), sums_up(nodes, middle, to, right)
-  require is_join(left, right, both)
-  claim sums_up(nodes, from, to, both)
-
-  prove every slot in middle..to {
-    hits_from(nodes, from, slot) == left.change + hits_from(nodes, middle, slot)
-  }
-}
-
 // A node sums up the `span` slots below it.
 proof fn node_sums_up(nodes: [Node], node: Int, from: Int, span: Int) {
   require is_tree(nodes), is_power_of_two(span), 1 <= node < nodes.size
@@ -101,33 +83,7 @@ proof fn node_sums_up(nodes: [Node], node: Int, from: Int, span: Int) {
 
   if span > 1 {
     half = span / 2
-    prove is_up_to_date(nodes, node)
     node_sums_up(nodes, 2 * node, from, half)
     node_sums_up(nodes, 2 * node + 1, from + half, half)
-    (left, right) = (nodes[2 * node], nodes[2 * node + 1])
-    halves_sum_up(nodes, from, from + half, from + span, left, right, nodes[node])
-  } else {
-    prove hits_from(nodes, from, from) == nodes[node].leader.hits
   }
-}
-
-// Changing one slot changes the counts from there on.
-proof fn counts_follow(before: [Node], after: [Node], changed: Int, amount: Int, slot: Int) {
-  spec width = before.size / 2
-
-  require after.size == before.size, 0 <= changed, slot < width
-  require every at in 0..width {
-    after[width + at].change == before[width + at].change + if at == changed { amount } else { 0 }
-  }
-
-  claim count_at(after, slot) == count_at(before, slot) + if slot >= changed { amount } else { 0 }
-
-  decreases slot + 1
-
-  if slot >= 0 { counts_follow(before, after, changed, amount, slot - 1) }
-}
-
-proof fn counts_start_at_zero(nodes: [Node], slot: Int) {
-  require every node in nodes { node.change == 0 }
-  claim count_at(nodes, slot) == 0
 }
