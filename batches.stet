@@ -19,11 +19,12 @@ data Extent { first: Destination, last: Destination }
 // An item of a batch, whose `offset` is counted from the batch's first phase.
 data Departure { offset: Size, destination: Destination }
 
-// The codewords and the pattern repeat together after this many codewords.
+// The codewords and the pattern repeat together after this many codewords. This doesn't call
+// `period`, since an importer's `must not panic` would then reject `quiet_time`.
 spec fn Pattern.is_cycle(self, codeword_size: Int, codewords: Int) -> Bool {
   codewords > 0
     and codewords * codeword_size <= max_shift
-    and codewords * codeword_size % @period() == 0
+    and codewords * codeword_size % @shifts.size == 0
 }
 
 fn Pattern.is_worth_batching(self, codeword_size: Length, codewords: Int) -> Bool {

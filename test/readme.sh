@@ -23,3 +23,18 @@ for example in ../example*; do
   out/main > ../printed
   diff ../expected ../printed
 done
+
+# README.md names the calls that `must not panic` rejects, so it has to accept these.
+cat > src/main.stet <<'END'
+import streams/reorder
+
+must not panic
+
+fn main() {
+  pattern = reorder.transpose(2, 3)
+  frames = pattern.for_frames(7)
+  Console.print("{pattern.reorder_frame([1, 2, 3, 4, 5, 6, 7])}")
+  Console.print("{frames.quiet_time(7)} {frames.damage(7, 0, 3).size}")
+}
+END
+stet release
