@@ -28,7 +28,9 @@ None.
 15. The worst burst, the longest burst survived and the quiet time are refused before any work, and
     only if the least common multiple of the codeword's size and the period is over 2^60 or the
     caller's limit. Their memory grows only with that size and the period. Neither their time nor
-    their memory grows with a burst's length or the size of the shifts.
+    their memory grows with a burst's length or the size of the shifts. With a period of about a
+    million and codewords of about 8000, each comes back within 10 seconds in a built program,
+    whatever factors the two share.
 16. The time and memory that the damage takes grow only with the period and the burst's length.
 17. The latency and the receiver's storage are never refused, even where the receiver would be.
 18. Each item of a reordered frame is at its destination, wrapped round into the frame, so none is
@@ -60,6 +62,8 @@ None.
 - A `Reorderer` starts at position 0, and treats all the positions before that as gaps.
 - Whether a frame is refused depends only on the pattern and the frame's length, even if the items
   that would be mixed up are equal.
+- In the pattern for frames, codewords are counted from the start of frame 0, and a burst may run
+  from one frame into the next.
 - A frame's collision is reported before an item that wouldn't be restored. It names two positions
   in the frame, the earlier first, and the place that they'd share. If there are several faults of
   a kind, only one is reported.

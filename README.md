@@ -229,7 +229,9 @@ The time and memory that `reorder_frame` takes grow only with the frame's length
 
 A codeword, a burst or the size for `for_frames` is from 1 to 2^60 long, a code mends from 0 to 2^60 items, and a first tick is any position. These panic out of range too, so test them with `Length.of`, `Strength.of` and `Position.of`. Answers are exact even above 2^60, so a burst that's survived may be too long to pass back as a `Length`.
 
-- `worst_burst`, `longest_burst_survived` and `quiet_time` work through the least common multiple of `n` and the period. They're refused with a `Problem`, before any work, if that's over 2^60 or over a `max_period` that you pass. Their time is in proportion to that multiple, and the first two also sort each codeword, which takes up to 16 bytes for each of its items. A burst's length and the size of the shifts make no difference. `transpose(1000, 1000)` with `n` = 255 has a multiple of 51 million, and takes well under a second.
+- `worst_burst`, `longest_burst_survived` and `quiet_time` are refused with a `Problem`, before any work, if the least common multiple of `n` and the period is over 2^60 or over a `max_period` that you pass. Their time is roughly in proportion to the period plus `n`, and their memory grows only with those two. A burst's length and the size of the shifts make no difference.
+  - If that multiple is up to about 32 times the period plus `n`, they go through it a codeword at a time. The first two sort each codeword, which takes up to 16 bytes for each of its items. `transpose(1024, 1024)` with `n` = 8192 takes about 10 ms.
+  - Otherwise they go through overlapping codewords together, which takes 8 bytes for each item of the period, and up to about 140 for each item of a codeword. The same table with `n` = 8191 takes under half a second.
 - `damage` is never refused. Each call makes the inverse and sorts the items hit, so its time and memory grow only with the period and the burst's length: about 16 bytes a tick, and 60 more for each codeword hit.
 - `latency` and `receiver_storage` are never refused, even where `Reorderer.undoing` would be. They take time in proportion to the period, and no memory.
 
@@ -270,4 +272,4 @@ At run time, a `Position`, `Count`, `Reach`, `Length` or `Strength` that you pas
 - That a last message comes back if each end is drained alone, and that `latency()` gaps leave both ends empty.
 - The receiver's storage for a pattern that `Reorderer.undoing` refuses. It's worked out as for any other, as the latency less the sender's storage.
 - The wording of a `Problem` or a `FrameProblem`.
-- Speed and memory, and that a question about bursts is refused before any work. test/large.stet runs periods of 9 million items, streams of 20 million, a frame of 12 million, a burst of 9 million, and codewords that take 51 million items to repeat.
+- Speed and memory, and that a question about bursts is refused before any work. test/large.stet runs periods of 9 million items, streams of 20 million, a frame of 12 million and its pattern, a burst of 9 million, and codewords that take 51 million items to repeat. test/quick_bursts.stet gives each question about bursts 10 seconds, with periods of about a million and codewords of about 8000.
