@@ -247,7 +247,7 @@ A codeword, a burst or the size for `for_frames` is from 1 to 2^60 long, a code 
 - No two neighbors end up closer than the reported spread, and some two end up that close.
 - `Reorderer.new(pattern)` has exactly `storage()` slots. On each tick it gives out the item that's due, or a gap if none is, so it never loses, repeats or invents one. `is_empty` is true just when every item that went in has come out.
 - `Reorderer.undoing(pattern)` gives back each item or gap `latency()` ticks after it entered the sender, and has exactly `receiver_storage()` slots. It's refused only if the latency is over 2^60. A loop like the first example's ends, with every item back once and in order. So does each later message's, if it begins within 2^60 ticks.
-- Under `a.runnable().then(b.runnable())`, each item is due on the very tick that it would leave a sender for `a` and then one for `b`. That pattern is refused only if an item would wait more than 2^60 ticks in the series, or for the length of its cycle.
+- Under `a.runnable().then(b.runnable())`, each item is due on the very tick that it would leave a sender for `a` and then one for `b`. That pattern is refused only if an item would wait more than 2^60 ticks in the series, or by `then` for its `max_period`.
 - No burst of the length reported as survived, wherever it falls, hits more than `mends` items of any codeword, and some burst one tick longer does. The answer is `:every_burst` just when `mends` is `n` or more.
 - No burst of the given length hits more items of a codeword than `worst_burst` says. Its example hits just that many, and is the earliest that begins on an item of the lowest such codeword, from 0.
 - Two bursts with at least the quiet time between them never hit the same codeword. With any fewer clean ticks, some two do.
