@@ -52,6 +52,12 @@ test "a composition is refused if its common period is over the caller's limit" 
   expect fours.then(sixes, max_period: 11) fails :period_too_long(11)
 }
 
+test "the limit is on the common period, even if the result's would be less" {
+  swap = from_shifts([1, -1])
+  expect swap.then(swap, max_period: 2) == identity()
+  expect swap.then(swap, max_period: 1) fails :period_too_long(1)
+}
+
 test "a composition is refused if it moves an item too far" {
   far = from_shifts([0, max_shift])
   expect far.then(far) fails :shift_too_large(1)

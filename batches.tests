@@ -20,6 +20,22 @@ test "a cycle is batched only if its codewords overlap a lot" {
   expect transpose(32, 32).is_worth_batching(127, 1024)
 }
 
+test "codewords on either side of the switch to batches can have the same answers" {
+  pattern = transpose(12, 11)
+  size = each(42, 43)
+  expect pattern.is_worth_batching(size, pattern.codewords_in_cycle(size, max_shift))
+    == (size == 43)
+  expect pattern.longest_burst_survived(size, 4) == :up_to(4)
+  expect pattern.worst_burst(size, 5) == WorstBurst { hits: 5, codeword: 3, first_tick: 241 }
+  expect pattern.quiet_time(size) == 242
+}
+
+test "the caller's limit holds for a cycle that's batched" {
+  pattern = transpose(12, 11)
+  expect pattern.quiet_time(47, max_period: 6204) == 243
+  expect pattern.quiet_time(47, max_period: 6203) fails :period_too_long(6203)
+}
+
 test "the quiet time is the same in batches" (period: MediumSize, size: MediumSize, seed: u32) {
   pattern = from_shifts(drawn_shifts(period, seed))
   spans = plain.departures(pattern.shifts, size).map(ticks => ticks[size - 1] - ticks[0])

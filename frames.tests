@@ -84,6 +84,11 @@ test "a frame in which two items would share a place is refused with the pair" {
     == "the frame isn't a whole number of periods, and items 0 and 2 would both go to place 0"
 }
 
+test "a frame is refused even if the items that would share a place are equal" {
+  pair = Collision { first: 0, second: 2, destination: 0 }
+  expect reordered(transpose(2, 3), "aaaa") fails FrameProblem.collision(pair)
+}
+
 test "a frame that the inverse wouldn't restore is refused" {
   // This would be efabdc, which the inverse would turn into abcdfe.
   expect reordered(from_shifts([2, 2, 3, 1]), "abcdef") fails FrameProblem.not_restored(4)
@@ -141,6 +146,26 @@ test "the damage names the items that a frame lost" {
   expect frames.damage(3, 1 + frames.delay(), 3)
     == [Erasures { codeword: 1, places: [0, 2] }, Erasures { codeword: 2, places: [1] }]
   expect frames.shifts == [0, 3, 6, 0, 3, -3, 0, -6, -3] and frames.delay() == 6
+}
+
+test "a burst can run from one frame into the next" {
+  // This takes the last two places of frame -1, and the first two of frame 0.
+  frames = convolutional(3, 1).for_frames(9)
+  expect frames.delay() - 2 == 4
+  expect frames.damage(4, 4, 4) == [
+    Erasures { codeword: -2, places: [1, 3] },
+    Erasures { codeword: 0, places: [0] },
+    Erasures { codeword: 1, places: [3] },
+  ]
+}
+
+test "the pattern for frames is made again from its shifts" {
+  frames = convolutional(3, 1).for_frames(9)
+  expect from_shifts(frames.shifts) == frames
+}
+
+test "the pattern for frames of one item moves nothing" {
+  expect from_shifts([5, 3, 1]).for_frames(1) == identity()
 }
 
 // Sends frames back to back. Each item is its position in the stream.

@@ -205,6 +205,23 @@ test "a series can survive less than its patterns composed" {
   expect in_series(first, second).longest_burst_survived(2, 1) == :up_to(6)
 }
 
+test "three senders in series have one pattern, whichever two are joined first" {
+  (first, second, third) = (transpose(2, 3), convolutional(3, 1), transpose(2, 2))
+  series =
+    each(in_series(in_series(first, second), third), in_series(first, in_series(second, third)))
+
+  expect series.shifts == [9, 7, 4, 1, 8, 5, 8, 8, 5, 2, 9, 6] and series.latency() == 9
+  var a = Reorderer<Int>.new(first), b = Reorderer<Int>.new(second), c = Reorderer<Int>.new(third)
+  var all = Reorderer<Int>.new(series)
+  for tick in 0..100 { expect all.step(tick) == c.step(b.step(a.step(tick))) }
+}
+
+test "a series is refused if an item would wait too long in it" {
+  longest = from_shifts([max_shift])
+  expect in_series(longest, identity()).shifts == [max_shift]
+  expect in_series(longest, from_shifts([1])) fails :shift_too_large(0)
+}
+
 test "the sender for a series gives its very results, tick for tick" (
   first_moves: Moves,
   second_moves: Moves,

@@ -54,6 +54,12 @@ test "a receiver's storage needn't be the sender's" {
   expect cost(from_shifts([7])) == (7, 0) and cost(from_shifts([-7])) == (0, 0)
 }
 
+test "delay lines with a negative step need a delay" {
+  pattern = convolutional(4, -2)
+  expect pattern.shifts == [0, -8, -16, -24]
+  expect pattern.delay() == 24 and pattern.storage() == 12 and cost(pattern) == (24, 12)
+}
+
 test "the cost is given even where the receiver is refused" {
   widest = from_shifts([max_shift, -max_shift])
   expect Reorderer<Int>.undoing(widest) fails :shift_too_large(_)
