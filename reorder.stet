@@ -18,7 +18,7 @@ part damage
 part orbits
 part reorderer
 part frames
-part proofs/cycles
+part proofs/phases, proofs/cycles, proofs/sums
 part proofs/period
 part proofs/blocks
 part proofs/algebra

@@ -2,14 +2,6 @@
 
 part of reorder
 
-// As many items as phases land in different phases, so each phase gets one.
-proof fn every_phase_is_reached(shifts: [Int], phase: Int) {
-  require is_collision_free(shifts), 0 <= phase < shifts.size
-  claim any item in 0..shifts.size { landing(shifts, item) == phase }
-
-  pigeonhole_in_range(range_list(0, shifts.size), item => landing(shifts, item), 0, shifts.size)
-}
-
 proof fn there_and_back(shifts: [Int], inverse: [Int], position: Int) {
   require shifts.size > 0, is_inverse(shifts, inverse)
   claim moved(inverse, moved(shifts, position)) == position
@@ -62,13 +54,6 @@ spec fn is_composition(first: [Int], second: [Int], both: [Int]) -> Bool {
     and both.size % first.size == 0
     and both.size % second.size == 0
     and every item, shift in both { shift == combined_shift(first, second, item) }
-}
-
-proof fn repeats_at_multiples(shifts: [Int], multiple: Int, times: Int, position: Int) {
-  require shifts.size > 0, multiple % shifts.size == 0
-  claim moved(shifts, position + times * multiple) == moved(shifts, position) + times * multiple
-
-  repeats_many_times(shifts, shifts.size, times * (multiple / shifts.size), position)
 }
 
 proof fn composes_everywhere(first: [Int], second: [Int], both: [Int], position: Int) {

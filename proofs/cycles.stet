@@ -1,19 +1,6 @@
-// Lemmas that carry a fact about one cycle over to the whole stream.
+// Lemmas about any cycle of shifts: where its items land, and how it repeats along the stream.
 
 part of reorder
-
-proof fn phase_is_unique(position: Int, period: Int, cycles: Int, phase: Int) {
-  require 0 <= phase < period, position == cycles * period + phase
-  claim phase_of(position, period) == phase
-}
-
-proof fn same_phase_after_adding(a: Int, b: Int, amount: Int, period: Int) {
-  require period > 0, phase_of(a, period) == phase_of(b, period)
-  claim phase_of(a + amount, period) == phase_of(b + amount, period)
-
-  cycles = a.floor_div(period) - b.floor_div(period) + (b + amount).floor_div(period)
-  phase_is_unique(a + amount, period, cycles, phase_of(b + amount, period))
-}
 
 // An item lands in the same phase as the item of the first cycle that it repeats.
 proof fn lands_like_its_phase(shifts: [Int], position: Int) {
@@ -39,4 +26,40 @@ proof fn same_landing_collides(shifts: [Int], a: Int, b: Int) {
   claim meeting(shifts, a, b) != a and moved(shifts, meeting(shifts, a, b)) == moved(shifts, a)
 
   same_phase_after_adding(moved(shifts, a), moved(shifts, b), -shifts[b], shifts.size)
+}
+
+// As many items as phases land in different phases, so each phase gets one.
+proof fn every_phase_is_reached(shifts: [Int], phase: Int) {
+  require is_collision_free(shifts), 0 <= phase < shifts.size
+  claim any item in 0..shifts.size { landing(shifts, item) == phase }
+
+  pigeonhole_in_range(range_list(0, shifts.size), item => landing(shifts, item), 0, shifts.size)
+}
+
+proof fn repeats_everywhere(shifts: [Int], step: Int, position: Int) {
+  require shifts.size > 0, repeats_every(shifts, step)
+  claim moved(shifts, position + step) == moved(shifts, position) + step
+
+  phase = phase_of(position, shifts.size)
+  same_phase_after_adding(position, phase, step, shifts.size)
+}
+
+proof fn repeats_many_times(shifts: [Int], step: Int, times: Int, position: Int) {
+  require shifts.size > 0, repeats_every(shifts, step)
+  claim moved(shifts, position + times * step) == moved(shifts, position) + times * step
+  decreases if times < 0 { -times } else { times }
+
+  if times > 0 {
+    repeats_many_times(shifts, step, times - 1, position)
+    repeats_everywhere(shifts, step, position + (times - 1) * step)
+  } else if times < 0 {
+    repeats_many_times(shifts, step, times + 1, position)
+  }
+}
+
+proof fn repeats_at_multiples(shifts: [Int], multiple: Int, times: Int, position: Int) {
+  require shifts.size > 0, multiple % shifts.size == 0
+  claim moved(shifts, position + times * multiple) == moved(shifts, position) + times * multiple
+
+  repeats_many_times(shifts, shifts.size, times * (multiple / shifts.size), position)
 }

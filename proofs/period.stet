@@ -1,27 +1,6 @@
-// Lemmas about the steps at which a cycle repeats.
+// Why the search for the shortest period finds it, and changes no move.
 
 part of reorder
-
-proof fn repeats_everywhere(shifts: [Int], step: Int, position: Int) {
-  require shifts.size > 0, repeats_every(shifts, step)
-  claim moved(shifts, position + step) == moved(shifts, position) + step
-
-  phase = phase_of(position, shifts.size)
-  same_phase_after_adding(position, phase, step, shifts.size)
-}
-
-proof fn repeats_many_times(shifts: [Int], step: Int, times: Int, position: Int) {
-  require shifts.size > 0, repeats_every(shifts, step)
-  claim moved(shifts, position + times * step) == moved(shifts, position) + times * step
-  decreases if times < 0 { -times } else { times }
-
-  if times > 0 {
-    repeats_many_times(shifts, step, times - 1, position)
-    repeats_everywhere(shifts, step, position + (times - 1) * step)
-  } else if times < 0 {
-    repeats_many_times(shifts, step, times + 1, position)
-  }
-}
 
 // This is a step of Euclid's algorithm, and is why the shortest period divides the size.
 proof fn remainder_repeats(shifts: [Int], step: Int) {

@@ -46,15 +46,6 @@ proof fn one_item_is_due(schedule: Schedule, tick: Int) {
   }
 }
 
-proof fn phase_moves_on(tick: Int, period: Int) {
-  require period > 0
-
-  spec phase = phase_of(tick, period)
-  claim phase_of(tick + 1, period) == if phase + 1 == period { 0 } else { phase + 1 }
-  claim (tick + 1).floor_div(period)
-    == tick.floor_div(period) + if phase + 1 == period { 1 } else { 0 }
-}
-
 proof fn leaves_from_its_slot(
   schedule: Schedule,
   layout: [Rotation],
