@@ -20,79 +20,6 @@ pub data WorstBurst { hits: Int, codeword: Int, first_tick: Int }
 // Where an item goes, if its codeword starts in the first cycle. Two of these can be subtracted.
 type Destination = Int where -max_shift <= it <= 3 * max_shift
 
-// A run of ticks, anywhere in the stream. It exists only in proofs.
-pub spec data Burst { first_tick: Int, length: Int }
-
-pub spec fn Burst.covers(self, tick: Int) -> Bool { @first_tick <= tick < @first_tick + @length }
-
-pub spec fn Burst.clean_ticks_before(self, late: Burst) -> Int {
-  late.first_tick - (@first_tick + @length)
-}
-
-// The tick at which the item at a place of a codeword leaves.
-pub spec fn Schedule.leaves(self, codeword_size: Int, codeword: Int, place: Int) -> Int {
-  @due(codeword * codeword_size + place)
-}
-
-// How many items of a codeword a burst hits.
-pub spec fn Schedule.hits(self, codeword_size: Int, codeword: Int, burst: Burst) -> Int {
-  range_list(0, codeword_size).count(place => burst.covers(@leaves(codeword_size, codeword, place)))
-}
-
-// No burst of up to this length, wherever it falls, hits more than `most` items of the codeword.
-pub spec fn Schedule.hits_at_most(
-  self,
-  codeword_size: Int,
-  codeword: Int,
-  length: Int,
-  most: Int,
-) -> Bool {
-  every burst: Burst {
-    if burst.length <= length { @hits(codeword_size, codeword, burst) <= most }
-  }
-}
-
-// Some two bursts with this many clean ticks between them both hit the codeword.
-pub spec fn Schedule.can_hit_twice(self, codeword_size: Int, codeword: Int, clean: Int) -> Bool {
-  any early: Burst {
-    any late: Burst {
-      early.clean_ticks_before(late) == clean
-        and @hits(codeword_size, codeword, early) > 0
-        and @hits(codeword_size, codeword, late) > 0
-    }
-  }
-}
-
-// No two items of the codeword leave more than this many ticks apart.
-spec fn Schedule.leaves_within(self, codeword_size: Int, codeword: Int, ticks: Int) -> Bool {
-  every a in 0..codeword_size {
-    every b in 0..codeword_size {
-      @leaves(codeword_size, codeword, b) - @leaves(codeword_size, codeword, a) <= ticks
-    }
-  }
-}
-
-// The example's burst hits as many items as it says. It begins on one of them, and is the earliest
-// that does.
-spec fn Schedule.is_earliest_example(
-  self,
-  codeword_size: Int,
-  length: Int,
-  example: WorstBurst,
-) -> Bool {
-  codeword = example.codeword
-  @hits(codeword_size, codeword, Burst { first_tick: example.first_tick, length }) == example.hits
-    and any place in 0..codeword_size {
-      @leaves(codeword_size, codeword, place) == example.first_tick
-    }
-    and every place in 0..codeword_size {
-      first_tick = @leaves(codeword_size, codeword, place)
-      if first_tick < example.first_tick {
-        @hits(codeword_size, codeword, Burst { first_tick, length }) < example.hits
-      }
-    }
-}
-
 // Whether the least common multiple of the period and the codeword's size is over either limit.
 spec fn Pattern.is_cycle_too_long(self, codeword_size: Length, max_period: Int) -> Bool {
   @period() * (codeword_size / @period().gcd(codeword_size)) > min(max_period, max_shift)

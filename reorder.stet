@@ -10,6 +10,7 @@ part period
 part blocks
 part algebra
 part timing
+part schedule
 part spread
 part bursts
 part batches
@@ -22,7 +23,7 @@ part proofs/phases, proofs/cycles, proofs/sums
 part proofs/period
 part proofs/blocks
 part proofs/algebra
-part proofs/storage
+part proofs/schedule, proofs/storage
 part proofs/spread
 part proofs/orbits
 part proofs/slots, proofs/undoing

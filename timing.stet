@@ -36,53 +36,18 @@ pub fn Pattern.runnable(self) -> Pattern fails Problem {
   @then(Pattern { shifts: [@delay()] })
 }
 
-// When each item of a stream leaves, under a pattern and its delay. It exists only in proofs.
-pub spec data Schedule { shifts: List<Int>, delay: Int }
-
-pub spec fn Pattern.schedule(self) -> Schedule { Schedule { shifts: @shifts, delay: @delay() } }
-
-// The tick at which an item leaves, given the tick at which it arrives.
-pub spec fn Schedule.due(self, arrival: Int) -> Int { moved(@shifts, arrival) + @delay }
-
-// Whatever leaves `sender` and goes straight into this schedule comes out in its first order, and
-// this schedule's delay after it first arrived.
-pub spec fn Schedule.undoes(self, sender: Schedule) -> Bool {
-  every tick: Int {
-    @due(sender.due(tick)) == tick + @delay and sender.due(@due(tick) - @delay) == tick
-  }
-}
-
-// How many of the items in `from..to` are still there at the start of a tick.
-spec fn waiting(shifts: [Int], delay: Int, from: Int, to: Int, tick: Int) -> Int {
-  decreases to - from
-
-  if from >= to { return 0 }
-  is_there = moved(shifts, from) + delay >= tick
-  waiting(shifts, delay, from + 1, to, tick) + if is_there { 1 } else { 0 }
-}
-
-// Every item before `from` has left by the start of the tick.
-spec fn is_long_before(shifts: [Int], delay: Int, from: Int, tick: Int) -> Bool {
-  every shift in shifts { from + shift + delay <= tick }
-}
-
-// How many cycles begin while each of the first `count` items waits, added up.
-spec fn crossings(shifts: [Int], delay: Int, count: Int) -> Int {
-  if count <= 0 or count > shifts.size { return 0 }
-  crossings(shifts, delay, count - 1) + (count - 1 + shifts[count - 1] + delay) / shifts.size
-}
-
 // Returns how many items are waiting between any two ticks, under the pattern's delay. For a
 // juggler that's the number of balls.
 pub fn Pattern.storage(self) -> Int {
-  claim result == crossings(@shifts, @delay(), @period())
+  spec schedule = @schedule()
+  claim result == schedule.crossings(@period())
 
   // An item that waits across `n` starts of a cycle has `n` repeats waiting at each of them.
   delay = @delay()
   var total = 0
   for item, shift in @shifts {
     // This is the count that `storage_is_exact` shows to be the items waiting.
-    invariant total == crossings(@shifts, delay, item)
+    invariant total == schedule.crossings(item)
     invariant 0 <= total and total * @period() <= item * (@period() + 2 * max_shift)
 
     total += (item + shift + delay) / @period()
@@ -122,8 +87,8 @@ pub proof fn delay_is_least(pattern: Pattern, smaller: Int) {
 // At the start of every tick, the items that have arrived and haven't left number exactly the
 // reported storage.
 pub proof fn storage_is_exact(pattern: Pattern, from: Int, tick: Int) {
-  require is_long_before(pattern.shifts, pattern.delay(), from, tick)
-  claim waiting(pattern.shifts, pattern.delay(), from, tick, tick) == pattern.storage()
+  require pattern.schedule().is_long_before(from, tick)
+  claim pattern.schedule().waiting(from, tick, tick) == pattern.storage()
 
-  waiting_is_crossings(pattern.shifts, pattern.inverse().shifts, pattern.delay(), from, tick)
+  waiting_is_crossings(pattern.schedule(), from, tick)
 }

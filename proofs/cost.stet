@@ -3,16 +3,20 @@
 
 part of reorder
 
-proof fn crossings_add_up(shifts: [Int], delay: Int, count: Int) {
-  require 0 <= count <= shifts.size, every shift in shifts { shift + delay >= 0 }
-  claim crossings(shifts, delay, count) * shifts.size
+proof fn crossings_add_up(schedule: Schedule, count: Int) {
+  require schedule.is_sound(), 0 <= count <= schedule.period()
+
+  spec shifts = schedule.shifts
+  spec delay = schedule.delay
+  claim schedule.crossings(count) * shifts.size
       + range_list(0, count).sum(item => phase_of(landing(shifts, item) + delay, shifts.size))
     == range_list(0, count).sum(item => item) + shifts[..count].sum() + count * delay
+
   decreases count
 
   if count > 0 {
     item = count - 1
-    crossings_add_up(shifts, delay, item)
+    crossings_add_up(schedule, item)
     same_phase_after_adding(moved(shifts, item), landing(shifts, item), delay, shifts.size)
   }
 }
@@ -21,10 +25,17 @@ proof fn crossings_add_up(shifts: [Int], delay: Int, count: Int) {
 proof fn storage_is_average_wait(pattern: Pattern) {
   claim (pattern.storage() - pattern.delay()) * pattern.period() == pattern.shifts.sum()
 
-  (period, delay) = (pattern.period(), pattern.delay())
-  crossings_add_up(pattern.shifts, delay, period)
-  landings_sum_alike(pattern.shifts, phase => phase_of(phase + delay, period))
+  schedule = pattern.schedule()
+  (shifts, delay, period) = (schedule.shifts, schedule.delay, schedule.period())
+  crossings_add_up(schedule, period)
+  landings_sum_alike(shifts, phase => phase_of(phase + delay, period))
   turned_phases_sum_alike(period, delay)
+  phases = range_list(0, period)
+  prove phases.sum(item => phase_of(landing(shifts, item) + delay, period))
+    == phases.sum(item => item)
+  prove shifts[..period].sum() == pattern.shifts.sum()
+  prove schedule.crossings(period) * period == pattern.shifts.sum() + period * delay
+  prove pattern.storage() == schedule.crossings(period)
 }
 
 proof fn inverse_negates_sum(shifts: [Int], inverse: [Int]) {

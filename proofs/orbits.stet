@@ -2,38 +2,6 @@
 
 part of reorder
 
-spec fn Schedule.period(self) -> Int { @shifts.size }
-
-// The phase in which a phase's items leave.
-spec fn Schedule.next(self, phase: Int) -> Int { phase_of(@due(phase), @period()) }
-
-// How many of a phase's items are waiting when a cycle begins.
-spec fn Schedule.share(self, phase: Int) -> Int {
-  if @period() > 0 { @due(phase) / @period() } else { 0 }
-}
-
-spec fn Schedule.is_sound(self) -> Bool {
-  @period() > 0
-    and is_collision_free(@shifts)
-    and every shift in @shifts { 0 <= shift + @delay <= 2 * max_shift }
-}
-
-proof fn next_is_in_range(schedule: Schedule, phase: Int) {
-  require schedule.is_sound(), 0 <= phase < schedule.period()
-  claim 0 <= schedule.next(phase) < schedule.period() and schedule.share(phase) >= 0
-  claim schedule.due(phase) == schedule.share(phase) * schedule.period() + schedule.next(phase)
-  claim schedule.due(phase) >= phase
-}
-
-proof fn next_is_distinct(schedule: Schedule, a: Int, b: Int) {
-  require schedule.is_sound(), 0 <= a < schedule.period(), 0 <= b < schedule.period()
-  claim if a != b { schedule.next(a) != schedule.next(b) }
-
-  if schedule.next(a) == schedule.next(b) {
-    same_phase_after_adding(schedule.due(a), schedule.due(b), -schedule.delay, schedule.period())
-  }
-}
-
 // The shares of those of the first `count` phases that are placed, added up.
 spec fn placed_slots(schedule: Schedule, is_placed: [Bool], count: Int) -> Int {
   if count <= 0 or count > is_placed.size { return 0 }
@@ -50,8 +18,7 @@ proof fn placing_adds_slots(schedule: Schedule, is_placed: [Bool], phase: Int, c
 
 proof fn placed_slots_fit(schedule: Schedule, is_placed: [Bool], count: Int) {
   require schedule.is_sound(), is_placed.size == schedule.period()
-  claim placed_slots(schedule, is_placed, count)
-    <= crossings(schedule.shifts, schedule.delay, count)
+  claim placed_slots(schedule, is_placed, count) <= schedule.crossings(count)
 }
 
 // At tick 0, a phase's waiting items are in the slots from `above` up to this one.

@@ -18,34 +18,6 @@ spec fn slot_at(layout: [Rotation], tick: Int) -> Int {
   layout[phase_of(tick, layout.size)].slot_in(tick.floor_div(layout.size))
 }
 
-// An item has arrived and not left, at the start of a tick.
-spec fn Schedule.is_waiting(self, arrival: Int, tick: Int) -> Bool {
-  arrival < tick <= @due(arrival)
-}
-
-// The arrival of the item that's due at a tick.
-spec fn Schedule.leaver(self, tick: Int) -> Int {
-  phase = range_list(0, @period())
-      .find_where(item => landing(@shifts, item) == phase_of(tick - @delay, @period()))
-    else return tick
-  tick - @delay - @shifts[phase]
-}
-
-proof fn one_item_is_due(schedule: Schedule, tick: Int) {
-  require schedule.is_sound()
-  claim schedule.due(schedule.leaver(tick)) == tick
-  claim tick - 2 * max_shift <= schedule.leaver(tick) <= tick
-
-  shifts = schedule.shifts
-  phase = phase_of(tick - schedule.delay, shifts.size)
-  every_phase_is_reached(shifts, phase)
-  prove every item in 0..shifts.size {
-    if landing(shifts, item) == phase { schedule.due(tick - schedule.delay - shifts[item]) == tick }
-  } by {
-    same_phase_after_adding(tick - schedule.delay, moved(shifts, item), -shifts[item], shifts.size)
-  }
-}
-
 proof fn leaves_from_its_slot(
   schedule: Schedule,
   layout: [Rotation],
