@@ -6,9 +6,6 @@
 
 part of reorder
 
-// Batches are quicker once each item is in about this many codewords.
-const least_overlap = 32
-
 // The codewords that start in a run of phases. The one at `slot` starts in phase `first + slot`,
 // and is -1 if none does.
 data Batch { first: Size, codewords: List<Int> }
@@ -18,20 +15,6 @@ data Extent { first: Destination, last: Destination }
 
 // An item of a batch, whose `offset` is counted from the batch's first phase.
 data Departure { offset: Size, destination: Destination }
-
-// The codewords and the pattern repeat together after this many codewords. This doesn't call
-// `period`, since an importer's `must not panic` would then reject `quiet_time`.
-spec fn Pattern.is_cycle(self, codeword_size: Int, codewords: Int) -> Bool {
-  codewords > 0
-    and codewords * codeword_size <= max_shift
-    and codewords * codeword_size % @shifts.size == 0
-}
-
-fn Pattern.is_worth_batching(self, codeword_size: Length, codewords: Int) -> Bool {
-  proved require 0 <= codewords * codeword_size <= max_shift
-
-  codewords * codeword_size / least_overlap > @period() + codeword_size
-}
 
 // Returns the lowest codeword that starts in each phase, or -1 if none does.
 fn Pattern.codewords_by_phase(self, codeword_size: Length, codewords: Int) -> List<Int> {
@@ -76,14 +59,11 @@ fn Pattern.extent_of(self, item: Int) -> Extent {
   Extent { first: destination, last: destination }
 }
 
-fn Pattern.quiet_time_in_batches(self, codeword_size: Length, codewords: Int) -> Int {
+fn Pattern.quiet_time_by_batches(self, codeword_size: Length, codewords: Int) -> Int {
   proved require @is_cycle(codeword_size, codewords)
 
   spec schedule = @schedule()
-  claim every codeword: Int { schedule.leaves_within(codeword_size, codeword, result) }
-  claim any codeword: Int {
-    not schedule.leaves_within(codeword_size, codeword, result - 1)
-  }
+  claim schedule.is_quiet_time(codeword_size, result)
 
   by_phase = @codewords_by_phase(codeword_size, codewords)
   var widest = 0, first = 0
@@ -99,7 +79,7 @@ fn Pattern.quiet_time_in_batches(self, codeword_size: Length, codewords: Int) ->
     decreases by_phase.size - first
 
     batch = Batch.new(by_phase, first, codeword_size)
-    widest = max(widest, @widest_span(batch, codeword_size))
+    widest = max(widest, @quiet_time_of_one_batch(batch, codeword_size))
     first += batch.codewords.size
   }
 
@@ -117,7 +97,7 @@ fn Pattern.quiet_time_in_batches(self, codeword_size: Length, codewords: Int) ->
 
 // Returns the longest span of a batch's codewords, or 0 if it has none. Each is a head, which ends
 // at the item that they all share, and a tail, which begins there.
-fn Pattern.widest_span(self, batch: Batch, codeword_size: Length) -> Int {
+fn Pattern.quiet_time_of_one_batch(self, batch: Batch, codeword_size: Length) -> Int {
   proved require 1 <= batch.codewords.size <= codeword_size
   claim every slot, codeword in batch.codewords {
     codeword < 0 or run_is_within(@shifts, batch.first + slot, codeword_size, result)
@@ -201,7 +181,7 @@ fn Tally.add_item(edit self, item: Departure, codeword_size: Length, amount: Ste
   @add(item.offset - codeword_size + 1, item.offset + 1, amount)
 }
 
-fn Pattern.longest_burst_in_batches(
+fn Pattern.longest_burst_by_batches(
   self,
   codeword_size: Length,
   codewords: Int,
@@ -210,16 +190,10 @@ fn Pattern.longest_burst_in_batches(
   proved require @is_cycle(codeword_size, codewords), mends < codeword_size
 
   spec schedule = @schedule()
-  claim result >= 0 and every codeword: Int {
-    schedule.hits_at_most(codeword_size, codeword, result, mends)
-  }
-
-  claim any codeword: Int {
-    not schedule.hits_at_most(codeword_size, codeword, result + 1, mends)
-  }
+  claim schedule.is_longest_burst(codeword_size, mends, result)
 
   by_phase = @codewords_by_phase(codeword_size, codewords)
-  var longest = @longest_burst_on(codeword_size, 0, mends), first = 0
+  var longest = @longest_burst_of_one_codeword(codeword_size, 0, mends), first = 0
   proof is_hit_like_its_phase(schedule, codeword_size, 0, longest + 1, mends)
   while first < by_phase.size {
     invariant every phase in 0..first {
@@ -233,7 +207,7 @@ fn Pattern.longest_burst_in_batches(
     decreases by_phase.size - first
 
     batch = Batch.new(by_phase, first, codeword_size)
-    longest = @longest_burst_in(batch, codeword_size, mends, longest)
+    longest = @longest_burst_of_one_batch(batch, codeword_size, mends, longest)
     first += batch.codewords.size
   }
 
@@ -251,7 +225,7 @@ fn Pattern.longest_burst_in_batches(
 
 // Returns the longest burst, up to a limit, that never hits more than `mends` items of any codeword
 // in a batch. A burst takes in each item in turn, and lets the oldest go while it hits too many.
-fn Pattern.longest_burst_in(
+fn Pattern.longest_burst_of_one_batch(
   self,
   batch: Batch,
   codeword_size: Length,
@@ -315,59 +289,56 @@ fn Pattern.longest_burst_in(
   longest
 }
 
-// Returns the lowest codeword, from 0, of which a burst of this length can hit the most items.
-fn Pattern.hardest_hit_in_batches(
+// The batches only pick out the codeword, whose example is then found as any other's would be.
+fn Pattern.worst_burst_by_batches(
   self,
   codeword_size: Length,
   codewords: Int,
   length: Length,
-) -> Score {
+) -> WorstBurst {
   proved require @is_cycle(codeword_size, codewords)
 
   spec schedule = @schedule()
-  claim result.codeword >= 0 and result.codeword * codeword_size <= max_shift
-  claim not schedule.hits_at_most(codeword_size, result.codeword, length, result.hits - 1)
-  claim every codeword: Int {
-    schedule.hits_at_most(codeword_size, codeword, length, result.hits)
-  }
-
-  claim every lower in 0..result.codeword {
-    schedule.hits_at_most(codeword_size, lower, length, result.hits - 1)
-  }
+  claim schedule.is_worst_burst(codeword_size, length, result)
+  claim 0 <= result.first_tick <= max_position
 
   by_phase = @codewords_by_phase(codeword_size, codewords)
-  var hardest = Score { hits: 0, codeword: 0 }, first = 0
+  var worst = Score { hits: 0, codeword: 0 }, first = 0
   while first < by_phase.size {
     invariant every phase in 0..first {
       by_phase[phase] < 0
-        or run_hits_at_most(@shifts, phase, codeword_size, length, hardest.allows(by_phase[phase]))
+        or run_hits_at_most(@shifts, phase, codeword_size, length, worst.allows(by_phase[phase]))
     }
 
     decreases by_phase.size - first
 
     batch = Batch.new(by_phase, first, codeword_size)
-    hardest = @hardest_hit_in(batch, codeword_size, length, hardest)
+    worst = @worst_burst_of_one_batch(batch, codeword_size, length, worst)
     first += batch.codewords.size
   }
 
   prove schedule.hits(codeword_size, 0, Burst { first_tick: 0, length }) >= 0
-  proof is_hit_like_its_phase(schedule, codeword_size, hardest.codeword, length, hardest.hits - 1)
+  proof is_hit_like_its_phase(schedule, codeword_size, worst.codeword, length, worst.hits - 1)
   prove every codeword: Int {
-    schedule.hits_at_most(codeword_size, codeword, length, hardest.hits)
-      and if 0 <= codeword < hardest.codeword {
-        schedule.hits_at_most(codeword_size, codeword, length, hardest.hits - 1)
+    schedule.hits_at_most(codeword_size, codeword, length, worst.hits)
+      and if 0 <= codeword < worst.codeword {
+        schedule.hits_at_most(codeword_size, codeword, length, worst.hits - 1)
       }
   } by {
-    is_hit_like_its_phase(schedule, codeword_size, codeword, length, hardest.hits)
-    is_hit_like_its_phase(schedule, codeword_size, codeword, length, hardest.hits - 1)
+    is_hit_like_its_phase(schedule, codeword_size, codeword, length, worst.hits)
+    is_hit_like_its_phase(schedule, codeword_size, codeword, length, worst.hits - 1)
   }
 
-  hardest
+  example = @worst_burst_of_one_codeword(codeword_size, worst.codeword, length, @delay())
+  prove not schedule.hits_at_most(codeword_size, worst.codeword, length, worst.hits - 1)
+  prove schedule.hits_at_most(codeword_size, worst.codeword, length, worst.hits)
+  prove example.hits == worst.hits
+  example
 }
 
 // Returns the best score that a burst of this length makes in a batch, or else the one to beat. The
 // burst ends on each item in turn, and lets go of those that it no longer reaches.
-fn Pattern.hardest_hit_in(
+fn Pattern.worst_burst_of_one_batch(
   self,
   batch: Batch,
   codeword_size: Length,
@@ -394,18 +365,18 @@ fn Pattern.hardest_hit_in(
   }
 
   order = @departures(batch, codeword_size)
-  var tally = Tally.new(batch.codewords), oldest = 0, hardest = to_beat
+  var tally = Tally.new(batch.codewords), oldest = 0, worst = to_beat
   for at, newest in order {
     invariant tally.codewords == batch.codewords and tally.counts(order, oldest, at, codeword_size)
     invariant every slot, codeword in batch.codewords {
       codeword < 0
-        or at_most_among(order[..at], slot, codeword_size, length, hardest.allows(codeword))
+        or at_most_among(order[..at], slot, codeword_size, length, worst.allows(codeword))
     }
 
-    invariant hardest == to_beat or any slot, codeword in batch.codewords {
+    invariant worst == to_beat or any slot, codeword in batch.codewords {
       codeword >= 0
-        and codeword == hardest.codeword
-        and not at_most_among(order, slot, codeword_size, length, hardest.hits - 1)
+        and codeword == worst.codeword
+        and not at_most_among(order, slot, codeword_size, length, worst.hits - 1)
     }
 
     tally.add_item(newest, codeword_size, 1)
@@ -425,15 +396,15 @@ fn Pattern.hardest_hit_in(
       held_items_are_hit(order, oldest, at, slot, codeword_size, length)
     }
 
-    if tally.leader().beats(hardest) { hardest = tally.leader() }
+    if tally.leader().beats(worst) { worst = tally.leader() }
     prove every slot, codeword in batch.codewords {
       if codeword >= 0 {
-        at_most_among(order[..at + 1], slot, codeword_size, length, hardest.allows(codeword))
+        at_most_among(order[..at + 1], slot, codeword_size, length, worst.allows(codeword))
       }
     } by {
-      newest_is_within(order, oldest, at, slot, codeword_size, length, hardest.allows(codeword))
+      newest_is_within(order, oldest, at, slot, codeword_size, length, worst.allows(codeword))
     }
   }
 
-  hardest
+  worst
 }

@@ -39,7 +39,7 @@ test "the caller's limit holds for a cycle that's batched" {
 test "the quiet time is the same in batches" (period: MediumSize, size: MediumSize, seed: u32) {
   pattern = from_shifts(drawn_shifts(period, seed))
   spans = plain.departures(pattern.shifts, size).map(ticks => ticks[size - 1] - ticks[0])
-  expect pattern.quiet_time_in_batches(size, spans.size) == spans.max()
+  expect pattern.quiet_time_by_batches(size, spans.size) == spans.max()
   expect pattern.quiet_time(size) == spans.max()
 }
 
@@ -52,7 +52,7 @@ test "the longest burst survived is the same in batches" (
   pattern = from_shifts(drawn_shifts(period, seed))
   mends = strength % size
   cycle = plain.departures(pattern.shifts, size)
-  longest = pattern.longest_burst_in_batches(size, cycle.size, mends)
+  longest = pattern.longest_burst_by_batches(size, cycle.size, mends)
   expect cycle.all(ticks => plain.densest(ticks, longest).0 <= mends)
   expect cycle.any(ticks => plain.densest(ticks, longest + 1).0 > mends)
   expect pattern.longest_burst_survived(size, mends) == :up_to(longest)
@@ -69,8 +69,9 @@ test "the worst burst is the same in batches" (
   codeword = cycle.find_max_by(burst => burst.0) else panic("a cycle has a codeword")
   (hits, first_tick) = cycle[codeword]
   expect cycle[..codeword].all(burst => burst.0 < hits)
-  expect pattern.hardest_hit_in_batches(size, cycle.size, length) == Score { hits, codeword }
-  expect pattern.worst_burst(size, length) == WorstBurst { hits, codeword, first_tick }
+  worst = WorstBurst { hits, codeword, first_tick }
+  expect pattern.worst_burst_by_batches(size, cycle.size, length) == worst
+  expect pattern.worst_burst(size, length) == worst
 }
 
 test "batches are exact for the longest bursts and the widest shifts" {

@@ -120,6 +120,21 @@ spec fn Schedule.leaves_within(self, codeword_size: Int, codeword: Int, ticks: I
   }
 }
 
+// No codeword takes longer than this to leave, and some codeword takes just this long.
+spec fn Schedule.is_quiet_time(self, codeword_size: Int, ticks: Int) -> Bool {
+  (every codeword: Int { @leaves_within(codeword_size, codeword, ticks) })
+    and any codeword: Int { not @leaves_within(codeword_size, codeword, ticks - 1) }
+}
+
+// No burst of this length hits more than `mends` items of any codeword, but some longer one does.
+spec fn Schedule.is_longest_burst(self, codeword_size: Int, mends: Int, length: Int) -> Bool {
+  length >= 0
+    and (every codeword: Int { @hits_at_most(codeword_size, codeword, length, mends) })
+    and any codeword: Int {
+      not @hits_at_most(codeword_size, codeword, length + 1, mends)
+    }
+}
+
 // The example's burst hits as many items as it says. It begins on one of them, and is the earliest
 // that does.
 spec fn Schedule.is_earliest_example(
@@ -138,5 +153,15 @@ spec fn Schedule.is_earliest_example(
       if first_tick < example.first_tick {
         @hits(codeword_size, codeword, Burst { first_tick, length }) < example.hits
       }
+    }
+}
+
+// No burst of this length hits any codeword harder, or a lower one, from 0, as hard.
+spec fn Schedule.is_worst_burst(self, codeword_size: Int, length: Int, worst: WorstBurst) -> Bool {
+  worst.codeword >= 0
+    and @is_earliest_example(codeword_size, length, worst)
+    and (every codeword: Int { @hits_at_most(codeword_size, codeword, length, worst.hits) })
+    and every lower in 0..worst.codeword {
+      @hits_at_most(codeword_size, lower, length, worst.hits - 1)
     }
 }
