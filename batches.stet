@@ -10,9 +10,6 @@ part of reorder
 // and is -1 if none does.
 data Batch { first: Size, codewords: List<Int> }
 
-// The lowest and the highest destination of a run of items.
-data Extent { first: Destination, last: Destination }
-
 // An item of a batch, whose `offset` is counted from the batch's first phase.
 data Departure { offset: Size, destination: Destination }
 
@@ -46,17 +43,6 @@ fn Batch.new(by_phase: [Int], first: Size, codeword_size: Length) -> Batch {
   proved require first < by_phase.size
 
   Batch { first, codewords: copy by_phase[first..min(first + codeword_size, by_phase.size)] }
-}
-
-fn Extent.joined(self, other: Extent) -> Extent {
-  Extent { first: min(@first, other.first), last: max(@last, other.last) }
-}
-
-fn Pattern.extent_of(self, item: Int) -> Extent {
-  proved require 0 <= item <= 2 * max_shift
-
-  destination = @destination(item)
-  Extent { first: destination, last: destination }
 }
 
 fn Pattern.quiet_time_by_batches(self, codeword_size: Length, codewords: Int) -> Int {
@@ -109,22 +95,17 @@ fn Pattern.quiet_time_of_one_batch(self, batch: Batch, codeword_size: Length) ->
 
   width = batch.codewords.size
   pivot = batch.first + width - 1
-  var heads = List.filled(width, @extent_of(pivot))
+  var heads = List.filled(width, @extent_of_item(pivot))
   for slot in reverse 0..width - 1 {
     invariant every done in slot..width {
       is_extent(@shifts, batch.first + done, pivot + 1, heads[done])
     }
 
-    heads[slot] = @extent_of(batch.first + slot).joined(heads[slot + 1])
+    heads[slot] = @extent_of_item(batch.first + slot).joined(heads[slot + 1])
   }
 
-  var tail = @extent_of(pivot), widest = 0
-  for item in pivot..batch.first + codeword_size - 1 {
-    invariant is_extent(@shifts, pivot, max(item, pivot + 1), tail)
-
-    tail = tail.joined(@extent_of(item))
-  }
-
+  // Each tail is one item longer than the last, and this is one short of the first.
+  var tail = @extent_of_run(pivot, max(batch.first + codeword_size - 1, pivot + 1)), widest = 0
   for slot, codeword in batch.codewords {
     invariant is_extent(
       @shifts,
@@ -141,12 +122,12 @@ fn Pattern.quiet_time_of_one_batch(self, batch: Batch, codeword_size: Length) ->
         and not run_is_within(@shifts, batch.first + done, codeword_size, widest - 1)
     }
 
-    tail = tail.joined(@extent_of(batch.first + slot + codeword_size - 1))
+    tail = tail.joined(@extent_of_item(batch.first + slot + codeword_size - 1))
     whole = heads[slot].joined(tail)
 
     // The head and the tail make up just this slot's codeword.
     prove is_extent(@shifts, batch.first + slot, batch.first + slot + codeword_size, whole)
-    if codeword >= 0 { widest = max(widest, whole.last - whole.first) }
+    if codeword >= 0 { widest = max(widest, whole.span()) }
   }
 
   widest

@@ -2,9 +2,6 @@
 
 part of reorder
 
-// Where an item goes, if its codeword starts in the first cycle. Two of these can be subtracted.
-type Destination = Int where -max_shift <= it <= 3 * max_shift
-
 // Returns the ticks from a codeword's first departure to its last.
 fn Pattern.quiet_time_of_one_codeword(self, codeword_size: Length, codeword: Int) -> Int {
   proved require 0 <= codeword * codeword_size <= max_shift
@@ -14,26 +11,12 @@ fn Pattern.quiet_time_of_one_codeword(self, codeword_size: Length, codeword: Int
   claim not schedule.leaves_within(codeword_size, codeword, result - 1)
 
   start = codeword * codeword_size
-  var first = @destination(start), last = first
-  for place in 1..codeword_size {
-    invariant every done in 0..place {
-      first <= schedule.leaves(codeword_size, codeword, done) - schedule.delay <= last
-    }
-
-    invariant any done in 0..place {
-      schedule.leaves(codeword_size, codeword, done) - schedule.delay == first
-    }
-
-    invariant any done in 0..place {
-      schedule.leaves(codeword_size, codeword, done) - schedule.delay == last
-    }
-
-    destination = @destination(start + place)
-    first = min(first, destination)
-    last = max(last, destination)
+  extent = @extent_of_run(start, start + codeword_size)
+  prove every item in start..start + codeword_size {
+    schedule.leaves(codeword_size, codeword, item - start) == moved(@shifts, item) + schedule.delay
   }
 
-  last - first
+  extent.span()
 }
 
 // Returns the destinations of a codeword's items, in the order that they leave.

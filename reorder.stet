@@ -13,7 +13,7 @@ part timing
 part schedule
 part spread
 part bursts
-part by_codewords, one_codeword
+part by_codewords, one_codeword, extent
 part batches
 part tally
 part damage

@@ -49,12 +49,6 @@ proof fn leaves_like_its_phase(schedule: Schedule, codeword_size: Int, codeword:
   }
 }
 
-spec fn is_extent(shifts: [Int], from: Int, to: Int, extent: Extent) -> Bool {
-  (every item in from..to { extent.first <= moved(shifts, item) <= extent.last })
-    and (any item in from..to { moved(shifts, item) == extent.first })
-    and any item in from..to { moved(shifts, item) == extent.last }
-}
-
 // No two of the `size` items from `start` on are sent more than this many ticks apart.
 spec fn run_is_within(shifts: [Int], start: Int, size: Int, ticks: Int) -> Bool {
   every a in start..start + size {
