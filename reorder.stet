@@ -14,7 +14,7 @@ part schedule
 part spread
 part bursts
 part by_codewords, one_codeword, extent
-part batches
+part by_batches, one_batch
 part tally
 part damage
 part orbits

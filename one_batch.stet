@@ -1,8 +1,4 @@
-// Answers the questions about bursts where the cycle has many codewords.
-//
-// A codeword leaves just as any run of items does that starts in the same phase of the period. Move
-// all of a cycle's codewords back to their phases, and they overlap. So a batch of those that start
-// close together has few items between them, and one pass over those answers for the whole batch.
+// Answers the questions about bursts for one batch, in one pass over the items of its codewords.
 
 part of reorder
 
@@ -12,74 +8,6 @@ data Batch { first: Size, codewords: List<Int> }
 
 // An item of a batch, whose `offset` is counted from the batch's first phase.
 data Departure { offset: Size, destination: Destination }
-
-// Returns the lowest codeword that starts in each phase, or -1 if none does.
-fn Pattern.codewords_by_phase(self, codeword_size: Length, codewords: Int) -> List<Int> {
-  proved require @is_cycle(codeword_size, codewords)
-  claim result.size == @period() and is_by_phase(result, codeword_size)
-
-  spec period = @period()
-  var by_phase = List.filled(@period(), -1)
-  for codeword in reverse 0..codewords {
-    invariant every done in codeword..codewords {
-      0 <= by_phase[start_phase(period, codeword_size, done)] <= done
-    }
-
-    by_phase[(codeword * codeword_size).floor_mod(@period())] = codeword
-  }
-
-  prove every codeword: Int {
-    lowest = by_phase[start_phase(period, codeword_size, codeword)]
-    lowest >= 0 and (codeword < 0 or lowest <= codeword)
-  } by {
-    start_phase_repeats(period, codeword_size, codewords, codeword)
-  }
-
-  by_phase
-}
-
-// A batch is no wider than a codeword, so all of its codewords hold the item at its last slot.
-fn Batch.new(by_phase: [Int], first: Size, codeword_size: Length) -> Batch {
-  proved require first < by_phase.size
-
-  Batch { first, codewords: copy by_phase[first..min(first + codeword_size, by_phase.size)] }
-}
-
-fn Pattern.quiet_time_by_batches(self, codeword_size: Length, codewords: Int) -> Int {
-  proved require @is_cycle(codeword_size, codewords)
-
-  spec schedule = @schedule()
-  claim schedule.is_quiet_time(codeword_size, result)
-
-  by_phase = @codewords_by_phase(codeword_size, codewords)
-  var widest = 0, first = 0
-  while first < by_phase.size {
-    invariant every phase in 0..first {
-      by_phase[phase] < 0 or run_is_within(@shifts, phase, codeword_size, widest)
-    }
-
-    invariant any phase, codeword in by_phase {
-      codeword >= 0 and not run_is_within(@shifts, phase, codeword_size, widest - 1)
-    }
-
-    decreases by_phase.size - first
-
-    batch = Batch.new(by_phase, first, codeword_size)
-    widest = max(widest, @quiet_time_of_one_batch(batch, codeword_size))
-    first += batch.codewords.size
-  }
-
-  prove every codeword: Int {
-    phase = start_phase(@period(), codeword_size, codeword)
-    schedule.leaves_within(codeword_size, codeword, widest)
-      and schedule.leaves_within(codeword_size, codeword, widest - 1)
-        == run_is_within(@shifts, phase, codeword_size, widest - 1)
-  } by {
-    spans_like_its_phase(schedule, codeword_size, codeword, widest)
-  }
-
-  widest
-}
 
 // Returns the longest span of a batch's codewords, or 0 if it has none. Each is a head, which ends
 // at the item that they all share, and a tail, which begins there.
@@ -162,48 +90,6 @@ fn Tally.add_item(edit self, item: Departure, codeword_size: Length, amount: Ste
   @add(item.offset - codeword_size + 1, item.offset + 1, amount)
 }
 
-fn Pattern.longest_burst_by_batches(
-  self,
-  codeword_size: Length,
-  codewords: Int,
-  mends: Strength,
-) -> Int {
-  proved require @is_cycle(codeword_size, codewords), mends < codeword_size
-
-  spec schedule = @schedule()
-  claim schedule.is_longest_burst(codeword_size, mends, result)
-
-  by_phase = @codewords_by_phase(codeword_size, codewords)
-  var longest = @longest_burst_of_one_codeword(codeword_size, 0, mends), first = 0
-  proof is_hit_like_its_phase(schedule, codeword_size, 0, longest + 1, mends)
-  while first < by_phase.size {
-    invariant every phase in 0..first {
-      by_phase[phase] < 0 or run_hits_at_most(@shifts, phase, codeword_size, longest, mends)
-    }
-
-    invariant any phase, codeword in by_phase {
-      codeword >= 0 and not run_hits_at_most(@shifts, phase, codeword_size, longest + 1, mends)
-    }
-
-    decreases by_phase.size - first
-
-    batch = Batch.new(by_phase, first, codeword_size)
-    longest = @longest_burst_of_one_batch(batch, codeword_size, mends, longest)
-    first += batch.codewords.size
-  }
-
-  prove every codeword: Int {
-    phase = start_phase(@period(), codeword_size, codeword)
-    schedule.hits_at_most(codeword_size, codeword, longest, mends)
-      and schedule.hits_at_most(codeword_size, codeword, longest + 1, mends)
-        == run_hits_at_most(@shifts, phase, codeword_size, longest + 1, mends)
-  } by {
-    is_hit_like_its_phase(schedule, codeword_size, codeword, longest, mends)
-  }
-
-  longest
-}
-
 // Returns the longest burst, up to a limit, that never hits more than `mends` items of any codeword
 // in a batch. A burst takes in each item in turn, and lets the oldest go while it hits too many.
 fn Pattern.longest_burst_of_one_batch(
@@ -268,53 +154,6 @@ fn Pattern.longest_burst_of_one_batch(
   }
 
   longest
-}
-
-// The batches only pick out the codeword, whose example is then found as any other's would be.
-fn Pattern.worst_burst_by_batches(
-  self,
-  codeword_size: Length,
-  codewords: Int,
-  length: Length,
-) -> WorstBurst {
-  proved require @is_cycle(codeword_size, codewords)
-
-  spec schedule = @schedule()
-  claim schedule.is_worst_burst(codeword_size, length, result)
-  claim 0 <= result.first_tick <= max_position
-
-  by_phase = @codewords_by_phase(codeword_size, codewords)
-  var worst = Score { hits: 0, codeword: 0 }, first = 0
-  while first < by_phase.size {
-    invariant every phase in 0..first {
-      by_phase[phase] < 0
-        or run_hits_at_most(@shifts, phase, codeword_size, length, worst.allows(by_phase[phase]))
-    }
-
-    decreases by_phase.size - first
-
-    batch = Batch.new(by_phase, first, codeword_size)
-    worst = @worst_burst_of_one_batch(batch, codeword_size, length, worst)
-    first += batch.codewords.size
-  }
-
-  prove schedule.hits(codeword_size, 0, Burst { first_tick: 0, length }) >= 0
-  proof is_hit_like_its_phase(schedule, codeword_size, worst.codeword, length, worst.hits - 1)
-  prove every codeword: Int {
-    schedule.hits_at_most(codeword_size, codeword, length, worst.hits)
-      and if 0 <= codeword < worst.codeword {
-        schedule.hits_at_most(codeword_size, codeword, length, worst.hits - 1)
-      }
-  } by {
-    is_hit_like_its_phase(schedule, codeword_size, codeword, length, worst.hits)
-    is_hit_like_its_phase(schedule, codeword_size, codeword, length, worst.hits - 1)
-  }
-
-  example = @worst_burst_of_one_codeword(codeword_size, worst.codeword, length, @delay())
-  prove not schedule.hits_at_most(codeword_size, worst.codeword, length, worst.hits - 1)
-  prove schedule.hits_at_most(codeword_size, worst.codeword, length, worst.hits)
-  prove example.hits == worst.hits
-  example
 }
 
 // Returns the best score that a burst of this length makes in a batch, or else the one to beat. The
