@@ -10,7 +10,7 @@ part of reorder
 type Batches { by_phase: List<Int>, codeword_size: Length, first: Size }
 
 Batches is Iterator {
-  // A batch is no wider than a codeword, so all of its codewords hold the item at its last slot.
+  // A batch is no wider than a codeword, so all of its codewords hold the item at its last index.
   fn next(edit self) -> Batch? {
     if @first >= @by_phase.size { return none }
     end = min(@first + @codeword_size, @by_phase.size)

@@ -2,7 +2,7 @@
 
 part of reorder
 
-// The codewords that start in a run of phases. The one at `slot` starts in phase `first + slot`,
+// The codewords that start in a run of phases. The one at `index` starts in phase `first + index`,
 // and is -1 if none does.
 data Batch { first: Size, codewords: List<Int> }
 
@@ -13,48 +13,48 @@ data Departure { offset: Size, destination: Destination }
 // at the item that they all share, and a tail, which begins there.
 fn Pattern.quiet_time_of_one_batch(self, batch: Batch, codeword_size: Length) -> Int {
   proved require 1 <= batch.codewords.size <= codeword_size
-  claim every slot, codeword in batch.codewords {
-    codeword < 0 or run_is_within(@shifts, batch.first + slot, codeword_size, result)
+  claim every index, codeword in batch.codewords {
+    codeword < 0 or run_is_within(@shifts, batch.first + index, codeword_size, result)
   }
 
-  claim result == 0 or any slot, codeword in batch.codewords {
-    codeword >= 0 and not run_is_within(@shifts, batch.first + slot, codeword_size, result - 1)
+  claim result == 0 or any index, codeword in batch.codewords {
+    codeword >= 0 and not run_is_within(@shifts, batch.first + index, codeword_size, result - 1)
   }
 
   width = batch.codewords.size
   pivot = batch.first + width - 1
   var heads = List.filled(width, @extent_of_item(pivot))
-  for slot in reverse 0..width - 1 {
-    invariant every done in slot..width {
+  for index in reverse 0..width - 1 {
+    invariant every done in index..width {
       is_extent(@shifts, batch.first + done, pivot + 1, heads[done])
     }
 
-    heads[slot] = @extent_of_item(batch.first + slot).joined(heads[slot + 1])
+    heads[index] = @extent_of_item(batch.first + index).joined(heads[index + 1])
   }
 
   // Each tail is one item longer than the last, and this is one short of the first.
   var tail = @extent_of_run(pivot, max(batch.first + codeword_size - 1, pivot + 1)), widest = 0
-  for slot, codeword in batch.codewords {
+  for index, codeword in batch.codewords {
     invariant is_extent(
       @shifts,
       pivot,
-      max(batch.first + slot + codeword_size - 1, pivot + 1),
+      max(batch.first + index + codeword_size - 1, pivot + 1),
       tail,
     )
-    invariant every done in 0..slot {
+    invariant every done in 0..index {
       batch.codewords[done] < 0 or run_is_within(@shifts, batch.first + done, codeword_size, widest)
     }
 
-    invariant widest == 0 or any done in 0..slot {
+    invariant widest == 0 or any done in 0..index {
       batch.codewords[done] >= 0
         and not run_is_within(@shifts, batch.first + done, codeword_size, widest - 1)
     }
 
-    tail = tail.joined(@extent_of_item(batch.first + slot + codeword_size - 1))
-    whole = heads[slot].joined(tail)
+    tail = tail.joined(@extent_of_item(batch.first + index + codeword_size - 1))
+    whole = heads[index].joined(tail)
 
-    // The head and the tail make up just this slot's codeword.
-    prove is_extent(@shifts, batch.first + slot, batch.first + slot + codeword_size, whole)
+    // The head and the tail make up just the codeword at this index.
+    prove is_extent(@shifts, batch.first + index, batch.first + index + codeword_size, whole)
     if codeword >= 0 { widest = max(widest, whole.span()) }
   }
 
@@ -72,13 +72,13 @@ fn Pattern.departures(self, batch: Batch, codeword_size: Length) -> List<Departu
 
   spec listed = order
   order.sort_by_int(item => item.destination)
-  prove every slot in 0..batch.codewords.size {
+  prove every index in 0..batch.codewords.size {
     every burst: Burst {
-      hits_among(order, slot, codeword_size, burst)
-        == run_hits(@shifts, batch.first + slot, codeword_size, burst)
+      hits_among(order, index, codeword_size, burst)
+        == run_hits(@shifts, batch.first + index, codeword_size, burst)
     }
   } by {
-    listed_items_are_hit(listed, @shifts, batch.first, slot, codeword_size, burst)
+    listed_items_are_hit(listed, @shifts, batch.first, index, codeword_size, burst)
   }
 
   order
@@ -101,13 +101,13 @@ fn Pattern.longest_burst_of_one_batch(
 ) -> Int {
   proved require limit >= 0
   claim 0 <= result <= limit
-  claim every slot, codeword in batch.codewords {
-    codeword < 0 or run_hits_at_most(@shifts, batch.first + slot, codeword_size, result, mends)
+  claim every index, codeword in batch.codewords {
+    codeword < 0 or run_hits_at_most(@shifts, batch.first + index, codeword_size, result, mends)
   }
 
-  claim result == limit or any slot, codeword in batch.codewords {
+  claim result == limit or any index, codeword in batch.codewords {
     codeword >= 0
-      and not run_hits_at_most(@shifts, batch.first + slot, codeword_size, result + 1, mends)
+      and not run_hits_at_most(@shifts, batch.first + index, codeword_size, result + 1, mends)
   }
 
   order = @departures(batch, codeword_size)
@@ -115,12 +115,12 @@ fn Pattern.longest_burst_of_one_batch(
   for at, newest in order {
     invariant tally.codewords == batch.codewords and tally.counts(order, oldest, at, codeword_size)
     invariant oldest == 0 or order[at - 1].destination - order[oldest - 1].destination >= longest
-    invariant every slot, codeword in batch.codewords {
-      codeword < 0 or at_most_among(order[..at], slot, codeword_size, longest, mends)
+    invariant every index, codeword in batch.codewords {
+      codeword < 0 or at_most_among(order[..at], index, codeword_size, longest, mends)
     }
 
-    invariant longest == limit or any slot, codeword in batch.codewords {
-      codeword >= 0 and not at_most_among(order, slot, codeword_size, longest + 1, mends)
+    invariant longest == limit or any index, codeword in batch.codewords {
+      codeword >= 0 and not at_most_among(order, index, codeword_size, longest + 1, mends)
     }
 
     spec before = longest
@@ -133,10 +133,10 @@ fn Pattern.longest_burst_of_one_batch(
       decreases at + 1 - oldest
 
       spec length = newest.destination - order[oldest].destination + 1
-      prove every slot in 0..batch.codewords.size {
-        not at_most_among(order, slot, codeword_size, length, tally.hits(slot) - 1)
+      prove every index in 0..batch.codewords.size {
+        not at_most_among(order, index, codeword_size, length, tally.hits(index) - 1)
       } by {
-        held_items_are_hit(order, oldest, at, slot, codeword_size, length)
+        held_items_are_hit(order, oldest, at, index, codeword_size, length)
       }
 
       longest = min(longest, newest.destination - order[oldest].destination)
@@ -144,12 +144,12 @@ fn Pattern.longest_burst_of_one_batch(
       oldest += 1
     }
 
-    prove every slot, codeword in batch.codewords {
+    prove every index, codeword in batch.codewords {
       if codeword >= 0 {
-        at_most_among(order[..at + 1], slot, codeword_size, longest, mends)
+        at_most_among(order[..at + 1], index, codeword_size, longest, mends)
       }
     } by {
-      newest_is_within(order, oldest, at, slot, codeword_size, longest, mends)
+      newest_is_within(order, oldest, at, index, codeword_size, longest, mends)
     }
   }
 
@@ -167,36 +167,36 @@ fn Pattern.worst_burst_of_one_batch(
 ) -> Score {
   proved require to_beat.codeword >= 0, not outranks(0, 0, to_beat)
   claim not to_beat.beats(result)
-  claim every slot, codeword in batch.codewords {
+  claim every index, codeword in batch.codewords {
     codeword < 0
       or run_hits_at_most(
         @shifts,
-        batch.first + slot,
+        batch.first + index,
         codeword_size,
         length,
         result.allows(codeword),
       )
   }
 
-  claim result == to_beat or any slot, codeword in batch.codewords {
+  claim result == to_beat or any index, codeword in batch.codewords {
     codeword >= 0
       and codeword == result.codeword
-      and not run_hits_at_most(@shifts, batch.first + slot, codeword_size, length, result.hits - 1)
+      and not run_hits_at_most(@shifts, batch.first + index, codeword_size, length, result.hits - 1)
   }
 
   order = @departures(batch, codeword_size)
   var tally = Tally.new(batch.codewords), oldest = 0, worst = to_beat
   for at, newest in order {
     invariant tally.codewords == batch.codewords and tally.counts(order, oldest, at, codeword_size)
-    invariant every slot, codeword in batch.codewords {
+    invariant every index, codeword in batch.codewords {
       codeword < 0
-        or at_most_among(order[..at], slot, codeword_size, length, worst.allows(codeword))
+        or at_most_among(order[..at], index, codeword_size, length, worst.allows(codeword))
     }
 
-    invariant worst == to_beat or any slot, codeword in batch.codewords {
+    invariant worst == to_beat or any index, codeword in batch.codewords {
       codeword >= 0
         and codeword == worst.codeword
-        and not at_most_among(order, slot, codeword_size, length, worst.hits - 1)
+        and not at_most_among(order, index, codeword_size, length, worst.hits - 1)
     }
 
     tally.add_item(newest, codeword_size, 1)
@@ -210,19 +210,19 @@ fn Pattern.worst_burst_of_one_batch(
       oldest += 1
     }
 
-    prove every slot in 0..batch.codewords.size {
-      not at_most_among(order, slot, codeword_size, length, tally.hits(slot) - 1)
+    prove every index in 0..batch.codewords.size {
+      not at_most_among(order, index, codeword_size, length, tally.hits(index) - 1)
     } by {
-      held_items_are_hit(order, oldest, at, slot, codeword_size, length)
+      held_items_are_hit(order, oldest, at, index, codeword_size, length)
     }
 
     if tally.leader().beats(worst) { worst = tally.leader() }
-    prove every slot, codeword in batch.codewords {
+    prove every index, codeword in batch.codewords {
       if codeword >= 0 {
-        at_most_among(order[..at + 1], slot, codeword_size, length, worst.allows(codeword))
+        at_most_among(order[..at + 1], index, codeword_size, length, worst.allows(codeword))
       }
     } by {
-      newest_is_within(order, oldest, at, slot, codeword_size, length, worst.allows(codeword))
+      newest_is_within(order, oldest, at, index, codeword_size, length, worst.allows(codeword))
     }
   }
 

@@ -1,8 +1,8 @@
 // Counts the items that a burst hits in each codeword of a batch, and knows which has the most.
 //
-// An item belongs to the codewords in a run of slots, so each slot keeps just how its count differs
-// from the one before. Those are the leaves of a binary tree, whose root has the leader. So an item
-// takes two walks up the tree, however many codewords it's in.
+// An item belongs to the codewords at a run of indexes, so each index keeps just how its count
+// differs from the one before. Those are the leaves of a binary tree, whose root has the leader. So
+// an item takes two walks up the tree, however many codewords it's in.
 
 part of reorder
 
@@ -12,15 +12,15 @@ data Score { hits: Int, codeword: Int }
 // What an item does to a count, as a burst takes it in or lets it go.
 type Step = Int where -1 <= it <= 1
 
-// A slot with no codeword starts this far behind, so that it never leads one that has.
+// A leaf with no codeword starts this far behind, so that it never leads one that has.
 const handicap = 1 << 60
 
-// A run of slots. `change` is how much the count rises across it, and the leader's hits are counted
-// from the slot just before it.
+// A run of leaves. `change` is how much the count rises across it, and the leader's hits are
+// counted from the leaf just before it.
 data Node { change: Int, leader: Score }
 
 // The root is node 1, and the children of node `i` are `2i` and `2i + 1`. The second half of the
-// nodes are the slots.
+// nodes are the leaves.
 type Tally {
   nodes: List<Node>,
 
@@ -28,11 +28,11 @@ type Tally {
   codewords: ProofOnly<List<Int>>,
   walks: ProofOnly<Int>,
 } where nodes.size >= 2
-  claim is_tree(@nodes) and has_slots(@nodes, @codewords)
+  claim is_tree(@nodes) and has_leaves(@nodes, @codewords)
   claim 0 <= @walks < handicap and every node in @nodes { node.is_within(@walks) }
-  claim every slot in 0..@nodes.size / 2 { count_at(@nodes, slot) <= @walks }
+  claim every index in 0..@nodes.size / 2 { count_at(@nodes, index) <= @walks }
 
-spec fn Tally.hits(self, slot: Int) -> Int { count_at(@nodes, slot) }
+spec fn Tally.hits(self, index: Int) -> Int { count_at(@nodes, index) }
 
 // The lower codeword wins a tie.
 fn Score.beats(self, other: Score) -> Bool {
@@ -47,10 +47,10 @@ fn Node.followed_by(self, next: Node) -> Node {
   Node { change: @change + next.change, leader: if rival.beats(@leader) { rival } else { @leader } }
 }
 
-// Makes a tally with no hits. A slot that has no codeword holds -1.
+// Makes a tally with no hits. An index that has no codeword holds -1.
 fn Tally.new(codewords: [Int]) -> Tally {
   claim result.codewords == codewords and result.walks == 0
-  claim every slot in 0..codewords.size { result.hits(slot) == 0 }
+  claim every index in 0..codewords.size { result.hits(index) == 0 }
 
   var width = 1
   while width < codewords.size {
@@ -61,15 +61,15 @@ fn Tally.new(codewords: [Int]) -> Tally {
 
   unused = Node { change: 0, leader: Score { hits: -handicap, codeword: -1 } }
   var nodes = List.filled(2 * width, unused)
-  for slot, codeword in codewords {
+  for index, codeword in codewords {
     invariant every node in nodes { node.is_within(0) }
 
-    if codeword >= 0 { nodes[width + slot].leader = Score { hits: 0, codeword } }
+    if codeword >= 0 { nodes[width + index].leader = Score { hits: 0, codeword } }
   }
 
   for node in reverse 1..width {
     invariant every each in nodes { each.is_within(0) }
-    invariant has_slots(nodes, codewords)
+    invariant has_leaves(nodes, codewords)
     invariant every done in node..width { is_up_to_date(nodes, done) }
 
     nodes[node] = nodes[2 * node].followed_by(nodes[2 * node + 1])
@@ -78,12 +78,12 @@ fn Tally.new(codewords: [Int]) -> Tally {
   Tally { nodes, codewords: proof_only(codewords), walks: proof_only(0) }
 }
 
-// Adds to the count of each slot in `from..to`. That run may go past either end.
+// Adds to the count at each index in `from..to`. That run may go past either end.
 fn Tally.add(edit self, from: Int, to: Int, amount: Step) {
   proved require from <= to, @walks + 2 < handicap
   claim @codewords == old @codewords and @walks <= old @walks + 2
-  claim every slot in 0..@codewords.size {
-    @hits(slot) == (old self).hits(slot) + if from <= slot < to { amount } else { 0 }
+  claim every index in 0..@codewords.size {
+    @hits(index) == (old self).hits(index) + if from <= index < to { amount } else { 0 }
   }
 
   @add_from(max(from, 0), amount)
@@ -93,8 +93,8 @@ fn Tally.add(edit self, from: Int, to: Int, amount: Step) {
 fn Tally.add_from(edit self, from: Int, amount: Step) {
   proved require from >= 0, @walks + 1 < handicap
   claim @codewords == old @codewords and @walks <= old @walks + 1
-  claim every slot in 0..@codewords.size {
-    @hits(slot) == (old self).hits(slot) + if slot >= from { amount } else { 0 }
+  claim every index in 0..@codewords.size {
+    @hits(index) == (old self).hits(index) + if index >= from { amount } else { 0 }
   }
 
   width = @nodes.size / 2
@@ -123,18 +123,18 @@ fn Tally.add_from(edit self, from: Int, amount: Step) {
 // Returns the lowest of the codewords that have the most hits. If there are no codewords, its hits
 // are negative.
 fn Tally.leader(self) -> Score {
-  claim every slot, codeword in @codewords {
-    codeword < 0 or not outranks(@hits(slot), codeword, result)
+  claim every index, codeword in @codewords {
+    codeword < 0 or not outranks(@hits(index), codeword, result)
   }
 
-  claim result.hits < 0 or any slot, codeword in @codewords {
-    codeword >= 0 and result.codeword == codeword and result.hits == @hits(slot)
+  claim result.hits < 0 or any index, codeword in @codewords {
+    codeword >= 0 and result.codeword == codeword and result.hits == @hits(index)
   }
 
   proof node_sums_up(@nodes, 1, 0, @nodes.size / 2)
-  prove every slot in 0..@nodes.size / 2 {
-    leaf = @nodes[@nodes.size / 2 + slot]
-    hits_from(@nodes, 0, slot) == @hits(slot) + leaf.leader.hits - leaf.change
+  prove every index in 0..@nodes.size / 2 {
+    leaf = @nodes[@nodes.size / 2 + index]
+    hits_from(@nodes, 0, index) == @hits(index) + leaf.leader.hits - leaf.change
   }
 
   @nodes[1].leader

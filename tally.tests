@@ -1,7 +1,7 @@
-type Slot = Int where -2 <= it <= 21
+type Index = Int where -2 <= it <= 21
 type Codeword = Int where -1 <= it <= 9
 type Codewords = List<Codeword> where it.size <= 19
-data Run { from: Slot, to: Slot, is_added: Bool }
+data Run { from: Index, to: Index, is_added: Bool }
 
 test "the leader is the lowest codeword with the most hits" (drawn: Codewords, runs: List<Run>) {
   codewords = drawn.map(codeword => Int(codeword)) + [5]
@@ -12,9 +12,9 @@ test "the leader is the lowest codeword with the most hits" (drawn: Codewords, r
     tally.add(from, to, amount)
 
     var scores = List<Score>()
-    for slot, codeword in codewords {
-      if from <= slot < to { counts[slot] += amount }
-      if codeword >= 0 { scores.push(Score { hits: counts[slot], codeword }) }
+    for index, codeword in codewords {
+      if from <= index < to { counts[index] += amount }
+      if codeword >= 0 { scores.push(Score { hits: counts[index], codeword }) }
     }
 
     expect tally.leader() == scores.min_by(score => (-score.hits, score.codeword))

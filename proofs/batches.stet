@@ -115,19 +115,19 @@ proof fn is_hit_like_its_phase(
   }
 }
 
-// How many of these items are in the codeword at a slot.
-spec fn held(items: [Departure], slot: Int, size: Int) -> Int {
-  items.count(item => slot <= item.offset < slot + size)
+// How many of these items are in the codeword at an index.
+spec fn held(items: [Departure], index: Int, size: Int) -> Int {
+  items.count(item => index <= item.offset < index + size)
 }
 
 // How many of those a burst hits.
-spec fn hits_among(items: [Departure], slot: Int, size: Int, burst: Burst) -> Int {
-  items.count(item => slot <= item.offset < slot + size and burst.covers(item.destination))
+spec fn hits_among(items: [Departure], index: Int, size: Int, burst: Burst) -> Int {
+  items.count(item => index <= item.offset < index + size and burst.covers(item.destination))
 }
 
-spec fn at_most_among(items: [Departure], slot: Int, size: Int, length: Int, most: Int) -> Bool {
+spec fn at_most_among(items: [Departure], index: Int, size: Int, length: Int, most: Int) -> Bool {
   every burst: Burst {
-    if burst.length <= length { hits_among(items, slot, size, burst) <= most }
+    if burst.length <= length { hits_among(items, index, size, burst) <= most }
   }
 }
 
@@ -137,9 +137,9 @@ spec fn leave_in_order(order: [Departure]) -> Bool {
 
 // These are all the items of the batch's codewords, as far as any burst can tell.
 spec fn has_items(order: [Departure], shifts: [Int], batch: Batch, size: Int) -> Bool {
-  every slot in 0..batch.codewords.size {
+  every index in 0..batch.codewords.size {
     every burst: Burst {
-      hits_among(order, slot, size, burst) == run_hits(shifts, batch.first + slot, size, burst)
+      hits_among(order, index, size, burst) == run_hits(shifts, batch.first + index, size, burst)
     }
   }
 }
@@ -148,19 +148,19 @@ proof fn listed_items_are_hit(
   items: [Departure],
   shifts: [Int],
   first: Int,
-  slot: Int,
+  index: Int,
   size: Int,
   burst: Burst,
 ) {
-  require 0 <= slot <= slot + size <= items.size
+  require 0 <= index <= index + size <= items.size
   require every offset, item in items {
     item.offset == offset and item.destination == moved(shifts, first + offset)
   }
 
-  claim hits_among(items, slot, size, burst) == run_hits(shifts, first + slot, size, burst)
+  claim hits_among(items, index, size, burst) == run_hits(shifts, first + index, size, burst)
 
-  prove hits_among(items[slot..slot + size], slot, size, burst)
-    == run_hits(shifts, first + slot, size, burst)
+  prove hits_among(items[index..index + size], index, size, burst)
+    == run_hits(shifts, first + index, size, burst)
 }
 
 // The tally counts just the items `oldest..end`. It took two walks to add each item so far, and two
@@ -168,7 +168,7 @@ proof fn listed_items_are_hit(
 spec fn Tally.counts(self, order: [Departure], oldest: Int, end: Int, size: Int) -> Bool {
   0 <= oldest <= end <= order.size
     and @walks <= 2 * (oldest + end)
-    and every slot in 0..@codewords.size { @hits(slot) == held(order[oldest..end], slot, size) }
+    and every index in 0..@codewords.size { @hits(index) == held(order[oldest..end], index, size) }
 }
 
 // A burst that hits the newest item can't reach back before the oldest.
@@ -176,16 +176,16 @@ proof fn newest_is_within(
   order: [Departure],
   oldest: Int,
   newest: Int,
-  slot: Int,
+  index: Int,
   size: Int,
   length: Int,
   most: Int,
 ) {
   require leave_in_order(order), 0 <= newest < order.size, 0 <= oldest <= newest + 1
   require oldest == 0 or order[newest].destination - order[oldest - 1].destination >= length
-  require at_most_among(order[..newest], slot, size, length, most)
-  require held(order[oldest..newest + 1], slot, size) <= most
-  claim at_most_among(order[..newest + 1], slot, size, length, most)
+  require at_most_among(order[..newest], index, size, length, most)
+  require held(order[oldest..newest + 1], index, size) <= most
+  claim at_most_among(order[..newest + 1], index, size, length, most)
 }
 
 // A burst from the oldest item to the newest hits all those between.
@@ -193,7 +193,7 @@ proof fn held_items_are_hit(
   order: [Departure],
   oldest: Int,
   newest: Int,
-  slot: Int,
+  index: Int,
   size: Int,
   length: Int,
 ) {
@@ -201,15 +201,15 @@ proof fn held_items_are_hit(
   require order[newest].destination - order[oldest].destination < length
   claim not at_most_among(
     order,
-    slot,
+    index,
     size,
     length,
-    held(order[oldest..newest + 1], slot, size) - 1,
+    held(order[oldest..newest + 1], index, size) - 1,
   )
 
   burst = Burst { first_tick: order[oldest].destination, length }
   run = order[oldest..newest + 1]
-  prove hits_among(run, slot, size, burst) == held(run, slot, size)
+  prove hits_among(run, index, size, burst) == held(run, index, size)
 }
 
 // The most hits that a codeword can have, if it doesn't beat this score.

@@ -6,12 +6,12 @@ spec fn is_power_of_two(number: Int) -> Bool {
   number == 1 or (number > 1 and number % 2 == 0 and is_power_of_two(number / 2))
 }
 
-// The count at a slot, which is all the changes up to it.
-spec fn count_at(nodes: [Node], slot: Int) -> Int {
-  decreases slot + 1
+// The count at an index, which is all the changes up to it.
+spec fn count_at(nodes: [Node], index: Int) -> Int {
+  decreases index + 1
 
-  if slot < 0 or slot >= nodes.size / 2 { return 0 }
-  count_at(nodes, slot - 1) + nodes[nodes.size / 2 + slot].change
+  if index < 0 or index >= nodes.size / 2 { return 0 }
+  count_at(nodes, index - 1) + nodes[nodes.size / 2 + index].change
 }
 
 spec fn outranks(hits: Int, codeword: Int, other: Score) -> Bool {
@@ -38,12 +38,12 @@ spec fn is_tree(nodes: [Node]) -> Bool {
     and every node in 1..nodes.size / 2 { is_up_to_date(nodes, node) }
 }
 
-// Each slot's node names its codeword, or has the handicap.
-spec fn has_slots(nodes: [Node], codewords: [Int]) -> Bool {
-  codewords.size <= nodes.size / 2 and every slot in 0..nodes.size / 2 {
-    leaf = nodes[nodes.size / 2 + slot]
-    if slot < codewords.size and codewords[slot] >= 0 {
-      leaf.leader.hits == leaf.change and leaf.leader.codeword == codewords[slot]
+// Each leaf names its codeword, or has the handicap.
+spec fn has_leaves(nodes: [Node], codewords: [Int]) -> Bool {
+  codewords.size <= nodes.size / 2 and every index in 0..nodes.size / 2 {
+    leaf = nodes[nodes.size / 2 + index]
+    if index < codewords.size and codewords[index] >= 0 {
+      leaf.leader.hits == leaf.change and leaf.leader.codeword == codewords[index]
     } else {
       leaf.leader.hits == leaf.change - handicap
     }
@@ -55,26 +55,26 @@ spec fn Node.is_within(self, walks: Int) -> Bool {
   -walks <= @change <= walks and -handicap - walks <= @leader.hits <= walks
 }
 
-// The hits of a slot, less any handicap, counted from just before the slot `from`.
-spec fn hits_from(nodes: [Node], from: Int, slot: Int) -> Int {
-  if slot < 0 or slot >= nodes.size / 2 { return 0 }
-  count_at(nodes, slot - 1) - count_at(nodes, from - 1) + nodes[nodes.size / 2 + slot].leader.hits
+// The hits at an index, less any handicap, counted from just before the index `from`.
+spec fn hits_from(nodes: [Node], from: Int, index: Int) -> Int {
+  if index < 0 or index >= nodes.size / 2 { return 0 }
+  count_at(nodes, index - 1) - count_at(nodes, from - 1) + nodes[nodes.size / 2 + index].leader.hits
 }
 
 spec fn sums_up(nodes: [Node], from: Int, to: Int, node: Node) -> Bool {
   width = nodes.size / 2
   0 <= from < to <= width
     and node.change == count_at(nodes, to - 1) - count_at(nodes, from - 1)
-    and (every slot in from..to {
-      not outranks(hits_from(nodes, from, slot), nodes[width + slot].leader.codeword, node.leader)
+    and (every index in from..to {
+      not outranks(hits_from(nodes, from, index), nodes[width + index].leader.codeword, node.leader)
     })
-    and any slot in from..to {
-      node.leader.hits == hits_from(nodes, from, slot)
-        and node.leader.codeword == nodes[width + slot].leader.codeword
+    and any index in from..to {
+      node.leader.hits == hits_from(nodes, from, index)
+        and node.leader.codeword == nodes[width + index].leader.codeword
     }
 }
 
-// A node sums up the `span` slots below it.
+// A node sums up the `span` leaves below it.
 proof fn node_sums_up(nodes: [Node], node: Int, from: Int, span: Int) {
   require is_tree(nodes), is_power_of_two(span), 1 <= node < nodes.size
   require 0 <= from <= nodes.size / 2 - span, node * span == nodes.size / 2 + from
