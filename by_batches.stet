@@ -7,7 +7,7 @@
 part of reorder
 
 // A walk over a cycle's batches, which has been through the phases before `first`.
-type Batches { by_phase: List<Int>, codeword_size: Length, first: Size }
+type Batches { by_phase: List<Entry>, codeword_size: Length, first: Size }
 
 Batches is Iterator {
   // A batch is no wider than a codeword, so all of its codewords hold the item at its last index.
@@ -20,13 +20,13 @@ Batches is Iterator {
   }
 }
 
-// Returns the lowest codeword that starts in each phase, or -1 if none does.
-fn Pattern.codewords_by_phase(self, codeword_size: Length, codewords: Int) -> List<Int> {
+// Returns the lowest codeword that starts in each phase, or `no_codeword` if none does.
+fn Pattern.codewords_by_phase(self, codeword_size: Length, codewords: Int) -> List<Entry> {
   proved require @is_cycle(codeword_size, codewords)
   claim result.size == @period() and is_by_phase(result, codeword_size)
 
   spec period = @period()
-  var by_phase = List.filled(@period(), -1)
+  var by_phase = List<Entry>.filled(@period(), no_codeword)
   for codeword in reverse 0..codewords {
     invariant every done in codeword..codewords {
       0 <= by_phase[start_phase(period, codeword_size, done)] <= done
@@ -37,7 +37,7 @@ fn Pattern.codewords_by_phase(self, codeword_size: Length, codewords: Int) -> Li
 
   prove every codeword: Int {
     lowest = by_phase[start_phase(period, codeword_size, codeword)]
-    lowest >= 0 and (codeword < 0 or lowest <= codeword)
+    lowest != no_codeword and (codeword < 0 or lowest <= codeword)
   } by {
     start_phase_repeats(period, codeword_size, codewords, codeword)
   }
@@ -62,11 +62,11 @@ fn Pattern.quiet_time_by_batches(self, codeword_size: Length, codewords: Int) ->
   var widest = 0
   for batch in batches {
     invariant every phase in 0.._rest.first {
-      by_phase[phase] < 0 or run_is_within(@shifts, phase, codeword_size, widest)
+      by_phase[phase] == no_codeword or run_is_within(@shifts, phase, codeword_size, widest)
     }
 
     invariant any phase, codeword in by_phase {
-      codeword >= 0 and not run_is_within(@shifts, phase, codeword_size, widest - 1)
+      codeword != no_codeword and not run_is_within(@shifts, phase, codeword_size, widest - 1)
     }
 
     decreases by_phase.size - _rest.first
@@ -103,11 +103,13 @@ fn Pattern.longest_burst_by_batches(
   proof is_hit_like_its_phase(schedule, codeword_size, 0, longest + 1, mends)
   for batch in batches {
     invariant every phase in 0.._rest.first {
-      by_phase[phase] < 0 or run_hits_at_most(@shifts, phase, codeword_size, longest, mends)
+      by_phase[phase] == no_codeword
+        or run_hits_at_most(@shifts, phase, codeword_size, longest, mends)
     }
 
     invariant any phase, codeword in by_phase {
-      codeword >= 0 and not run_hits_at_most(@shifts, phase, codeword_size, longest + 1, mends)
+      codeword != no_codeword
+        and not run_hits_at_most(@shifts, phase, codeword_size, longest + 1, mends)
     }
 
     decreases by_phase.size - _rest.first
@@ -145,7 +147,7 @@ fn Pattern.worst_burst_by_batches(
   var worst = Score { hits: 0, codeword: 0 }
   for batch in batches {
     invariant every phase in 0.._rest.first {
-      by_phase[phase] < 0
+      by_phase[phase] == no_codeword
         or run_hits_at_most(@shifts, phase, codeword_size, length, worst.allows(by_phase[phase]))
     }
 

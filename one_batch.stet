@@ -3,8 +3,8 @@
 part of reorder
 
 // The codewords that start in a run of phases. The one at `index` starts in phase `first + index`,
-// and is -1 if none does.
-data Batch { first: Size, codewords: List<Int> }
+// and is `no_codeword` if none does.
+data Batch { first: Size, codewords: List<Entry> }
 
 // An item of a batch, whose `offset` is counted from the batch's first phase.
 data Departure { offset: Size, destination: Destination }
@@ -14,11 +14,12 @@ data Departure { offset: Size, destination: Destination }
 fn Pattern.quiet_time_of_one_batch(self, batch: Batch, codeword_size: Length) -> Int {
   proved require 1 <= batch.codewords.size <= codeword_size
   claim every index, codeword in batch.codewords {
-    codeword < 0 or run_is_within(@shifts, batch.first + index, codeword_size, result)
+    codeword == no_codeword or run_is_within(@shifts, batch.first + index, codeword_size, result)
   }
 
   claim result == 0 or any index, codeword in batch.codewords {
-    codeword >= 0 and not run_is_within(@shifts, batch.first + index, codeword_size, result - 1)
+    codeword != no_codeword
+      and not run_is_within(@shifts, batch.first + index, codeword_size, result - 1)
   }
 
   width = batch.codewords.size
@@ -42,11 +43,12 @@ fn Pattern.quiet_time_of_one_batch(self, batch: Batch, codeword_size: Length) ->
       tail,
     )
     invariant every done in 0..index {
-      batch.codewords[done] < 0 or run_is_within(@shifts, batch.first + done, codeword_size, widest)
+      batch.codewords[done] == no_codeword
+        or run_is_within(@shifts, batch.first + done, codeword_size, widest)
     }
 
     invariant widest == 0 or any done in 0..index {
-      batch.codewords[done] >= 0
+      batch.codewords[done] != no_codeword
         and not run_is_within(@shifts, batch.first + done, codeword_size, widest - 1)
     }
 
@@ -55,7 +57,7 @@ fn Pattern.quiet_time_of_one_batch(self, batch: Batch, codeword_size: Length) ->
 
     // The head and the tail make up just the codeword at this index.
     prove is_extent(@shifts, batch.first + index, batch.first + index + codeword_size, whole)
-    if codeword >= 0 { widest = max(widest, whole.span()) }
+    if codeword != no_codeword { widest = max(widest, whole.span()) }
   }
 
   widest
@@ -102,11 +104,12 @@ fn Pattern.longest_burst_of_one_batch(
   proved require limit >= 0
   claim 0 <= result <= limit
   claim every index, codeword in batch.codewords {
-    codeword < 0 or run_hits_at_most(@shifts, batch.first + index, codeword_size, result, mends)
+    codeword == no_codeword
+      or run_hits_at_most(@shifts, batch.first + index, codeword_size, result, mends)
   }
 
   claim result == limit or any index, codeword in batch.codewords {
-    codeword >= 0
+    codeword != no_codeword
       and not run_hits_at_most(@shifts, batch.first + index, codeword_size, result + 1, mends)
   }
 
@@ -116,11 +119,11 @@ fn Pattern.longest_burst_of_one_batch(
     invariant tally.codewords == batch.codewords and tally.counts(order, oldest, at, codeword_size)
     invariant oldest == 0 or order[at - 1].destination - order[oldest - 1].destination >= longest
     invariant every index, codeword in batch.codewords {
-      codeword < 0 or at_most_among(order[..at], index, codeword_size, longest, mends)
+      codeword == no_codeword or at_most_among(order[..at], index, codeword_size, longest, mends)
     }
 
     invariant longest == limit or any index, codeword in batch.codewords {
-      codeword >= 0 and not at_most_among(order, index, codeword_size, longest + 1, mends)
+      codeword != no_codeword and not at_most_among(order, index, codeword_size, longest + 1, mends)
     }
 
     spec before = longest
@@ -145,7 +148,7 @@ fn Pattern.longest_burst_of_one_batch(
     }
 
     prove every index, codeword in batch.codewords {
-      if codeword >= 0 {
+      if codeword != no_codeword {
         at_most_among(order[..at + 1], index, codeword_size, longest, mends)
       }
     } by {
@@ -168,7 +171,7 @@ fn Pattern.worst_burst_of_one_batch(
   proved require to_beat.codeword >= 0, not outranks(0, 0, to_beat)
   claim not to_beat.beats(result)
   claim every index, codeword in batch.codewords {
-    codeword < 0
+    codeword == no_codeword
       or run_hits_at_most(
         @shifts,
         batch.first + index,
@@ -179,7 +182,7 @@ fn Pattern.worst_burst_of_one_batch(
   }
 
   claim result == to_beat or any index, codeword in batch.codewords {
-    codeword >= 0
+    codeword != no_codeword
       and codeword == result.codeword
       and not run_hits_at_most(@shifts, batch.first + index, codeword_size, length, result.hits - 1)
   }
@@ -189,12 +192,12 @@ fn Pattern.worst_burst_of_one_batch(
   for at, newest in order {
     invariant tally.codewords == batch.codewords and tally.counts(order, oldest, at, codeword_size)
     invariant every index, codeword in batch.codewords {
-      codeword < 0
+      codeword == no_codeword
         or at_most_among(order[..at], index, codeword_size, length, worst.allows(codeword))
     }
 
     invariant worst == to_beat or any index, codeword in batch.codewords {
-      codeword >= 0
+      codeword != no_codeword
         and codeword == worst.codeword
         and not at_most_among(order, index, codeword_size, length, worst.hits - 1)
     }
@@ -218,7 +221,7 @@ fn Pattern.worst_burst_of_one_batch(
 
     if tally.leader().beats(worst) { worst = tally.leader() }
     prove every index, codeword in batch.codewords {
-      if codeword >= 0 {
+      if codeword != no_codeword {
         at_most_among(order[..at + 1], index, codeword_size, length, worst.allows(codeword))
       }
     } by {

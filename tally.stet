@@ -6,6 +6,13 @@
 
 part of reorder
 
+// This marks a phase in which no codeword starts. An optional would be plainer, but it's larger,
+// and its branches can double the time of a walk up the tree.
+const no_codeword = -1
+
+// A codeword, counted from 0, or else `no_codeword`.
+type Entry = Int where it >= no_codeword
+
 // A codeword, and how many of its items are hit.
 data Score { hits: Int, codeword: Int }
 
@@ -25,7 +32,7 @@ type Tally {
   nodes: List<Node>,
 
   // These exist only in proofs.
-  codewords: ProofOnly<List<Int>>,
+  codewords: ProofOnly<List<Entry>>,
   walks: ProofOnly<Int>,
 } where nodes.size >= 2
   claim is_tree(@nodes) and has_leaves(@nodes, @codewords)
@@ -47,8 +54,8 @@ fn Node.followed_by(self, next: Node) -> Node {
   Node { change: @change + next.change, leader: if rival.beats(@leader) { rival } else { @leader } }
 }
 
-// Makes a tally with no hits. An index that has no codeword holds -1.
-fn Tally.new(codewords: [Int]) -> Tally {
+// Makes a tally with no hits.
+fn Tally.new(codewords: [Entry]) -> Tally {
   claim result.codewords == codewords and result.walks == 0
   claim every index in 0..codewords.size { result.hits(index) == 0 }
 
@@ -59,12 +66,12 @@ fn Tally.new(codewords: [Int]) -> Tally {
     width *= 2
   }
 
-  unused = Node { change: 0, leader: Score { hits: -handicap, codeword: -1 } }
+  unused = Node { change: 0, leader: Score { hits: -handicap, codeword: no_codeword } }
   var nodes = List.filled(2 * width, unused)
   for index, codeword in codewords {
     invariant every node in nodes { node.is_within(0) }
 
-    if codeword >= 0 { nodes[width + index].leader = Score { hits: 0, codeword } }
+    if codeword != no_codeword { nodes[width + index].leader = Score { hits: 0, codeword } }
   }
 
   for node in reverse 1..width {
@@ -124,11 +131,11 @@ fn Tally.add_from(edit self, from: Int, amount: Step) {
 // are negative.
 fn Tally.leader(self) -> Score {
   claim every index, codeword in @codewords {
-    codeword < 0 or not outranks(@hits(index), codeword, result)
+    codeword == no_codeword or not outranks(@hits(index), codeword, result)
   }
 
   claim result.hits < 0 or any index, codeword in @codewords {
-    codeword >= 0 and result.codeword == codeword and result.hits == @hits(index)
+    codeword != no_codeword and result.codeword == codeword and result.hits == @hits(index)
   }
 
   proof node_sums_up(@nodes, 1, 0, @nodes.size / 2)

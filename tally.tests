@@ -1,10 +1,10 @@
 type Index = Int where -2 <= it <= 21
-type Codeword = Int where -1 <= it <= 9
-type Codewords = List<Codeword> where it.size <= 19
+type SmallEntry = Int where no_codeword <= it <= 9
+type Codewords = List<SmallEntry> where it.size <= 19
 data Run { from: Index, to: Index, is_added: Bool }
 
 test "the leader is the lowest codeword with the most hits" (drawn: Codewords, runs: List<Run>) {
-  codewords = drawn.map(codeword => Int(codeword)) + [5]
+  codewords = drawn.map(codeword => Entry(codeword)) + [5]
   var tally = Tally.new(codewords), counts = List.filled(codewords.size, 0)
   for run in runs {
     (from, to) = (min(run.from, run.to), max(run.from, run.to))
@@ -14,7 +14,7 @@ test "the leader is the lowest codeword with the most hits" (drawn: Codewords, r
     var scores = List<Score>()
     for index, codeword in codewords {
       if from <= index < to { counts[index] += amount }
-      if codeword >= 0 { scores.push(Score { hits: counts[index], codeword }) }
+      if codeword != no_codeword { scores.push(Score { hits: counts[index], codeword }) }
     }
 
     expect tally.leader() == scores.min_by(score => (-score.hits, score.codeword))
@@ -22,7 +22,7 @@ test "the leader is the lowest codeword with the most hits" (drawn: Codewords, r
 }
 
 test "a tally with no codewords has no leader" {
-  var tally = Tally.new([-1, -1, -1])
+  var tally = Tally.new([no_codeword, no_codeword, no_codeword])
   tally.add(0, 3, 1)
   expect tally.leader().hits < 0
 }

@@ -7,15 +7,16 @@ spec fn start_phase(period: Int, codeword_size: Int, codeword: Int) -> Int {
 }
 
 // Each phase lists the lowest codeword, from 0, that starts in it, if any codeword does.
-spec fn is_by_phase(by_phase: [Int], codeword_size: Int) -> Bool {
+spec fn is_by_phase(by_phase: [Entry], codeword_size: Int) -> Bool {
   by_phase.size > 0
     and every phase, codeword in by_phase {
       codeword * codeword_size <= max_shift
-        and (codeword < 0 or start_phase(by_phase.size, codeword_size, codeword) == phase)
+        and (codeword == no_codeword
+          or start_phase(by_phase.size, codeword_size, codeword) == phase)
     }
     and every codeword: Int {
       lowest = by_phase[start_phase(by_phase.size, codeword_size, codeword)]
-      lowest >= 0 and (codeword < 0 or lowest <= codeword)
+      lowest != no_codeword and (codeword < 0 or lowest <= codeword)
     }
 }
 

@@ -39,10 +39,10 @@ spec fn is_tree(nodes: [Node]) -> Bool {
 }
 
 // Each leaf names its codeword, or has the handicap.
-spec fn has_leaves(nodes: [Node], codewords: [Int]) -> Bool {
+spec fn has_leaves(nodes: [Node], codewords: [Entry]) -> Bool {
   codewords.size <= nodes.size / 2 and every index in 0..nodes.size / 2 {
     leaf = nodes[nodes.size / 2 + index]
-    if index < codewords.size and codewords[index] >= 0 {
+    if index < codewords.size and codewords[index] != no_codeword {
       leaf.leader.hits == leaf.change and leaf.leader.codeword == codewords[index]
     } else {
       leaf.leader.hits == leaf.change - handicap
