@@ -2,7 +2,11 @@
 
 part of reorder
 
-// Where an item goes, if its codeword starts in the first cycle. Two of these can be subtracted.
+// A position in a codeword that starts in the first cycle, or at its end. Since this can't be
+// negative, its phase is quicker to find.
+type EarlyPosition = Int where 0 <= it <= 2 * max_shift
+
+// Where such an item goes. Two of these can be subtracted.
 type Destination = Int where -max_shift <= it <= 3 * max_shift
 
 // The lowest and the highest destination of a run of items.
@@ -21,15 +25,13 @@ fn Extent.joined(self, other: Extent) -> Extent {
   Extent { first: min(@first, other.first), last: max(@last, other.last) }
 }
 
-fn Pattern.extent_of_item(self, item: Int) -> Extent {
-  proved require 0 <= item <= 2 * max_shift
-
+fn Pattern.extent_of_item(self, item: EarlyPosition) -> Extent {
   destination = @destination(item)
   Extent { first: destination, last: destination }
 }
 
-fn Pattern.extent_of_run(self, from: Int, to: Int) -> Extent {
-  proved require 0 <= from < to <= 2 * max_shift
+fn Pattern.extent_of_run(self, from: EarlyPosition, to: EarlyPosition) -> Extent {
+  proved require from < to
   claim is_extent(@shifts, from, to, result)
 
   var extent = @extent_of_item(from)
