@@ -8,9 +8,6 @@
 
 part of reorder
 
-// The items in a codeword or a frame, or the ticks in a burst.
-pub type Length = Int where 1 <= it <= max_shift
-
 // How many items of a codeword its code can mend.
 pub type Strength = Int where 0 <= it <= max_shift
 

@@ -47,6 +47,21 @@ spec fn shares_place(shifts: [Int], size: Int, pair: Collision) -> Bool {
     and wrapped(shifts, size, pair.second) == pair.destination
 }
 
+// A frame of this size is accepted just if this holds.
+spec fn Pattern.restores_frames(self, size: Int) -> Bool {
+  every item in 0..size { comes_back(@shifts, @inverse().shifts, size, item) }
+}
+
+// A frame of this size really has this problem. A collision is reported if there is one.
+spec fn Pattern.has_frame_problem(self, size: Int, problem: FrameProblem) -> Bool {
+  match problem {
+    :collision(pair) => shares_place(@shifts, size, pair)
+    :not_restored(item) => has_own_places(@shifts, size)
+      and 0 <= item < size
+      and not comes_back(@shifts, @inverse().shifts, size, item)
+  }
+}
+
 // Returns the frame with each item at its destination, wrapped round into the frame. The first item
 // is at position 0, and no delay is added. The same call with the inverse restores the frame.
 //
@@ -64,13 +79,8 @@ pub fn Pattern.reorder_frame<T>(self, take frame: List<T>) -> List<T> fails Fram
   }
 
   claim if size % @period() == 0 { succeeds }
-  claim succeeds == every item in 0..size { comes_back(@shifts, inverse, size, item) }
-  claim (fails FrameProblem.collision(_)) == not has_own_places(@shifts, size)
-  claim if fails FrameProblem.collision(pair) { shares_place(@shifts, size, pair) }
-  claim if fails FrameProblem.not_restored(item) {
-    0 <= item < size and not comes_back(@shifts, inverse, size, item)
-  }
-
+  claim succeeds == @restores_frames(size)
+  claim if fails FrameProblem(problem) { @has_frame_problem(size, problem) }
   claim if fails FrameProblem(problem) { @frame_sources(size) fails problem }
 
   prove every item in 0..size {
@@ -117,7 +127,7 @@ pub fn Pattern.for_frames(self, size: Length) -> Pattern fails FrameProblem {
     }
   }
 
-  claim succeeds == every item in 0..size { comes_back(@shifts, @inverse().shifts, size, item) }
+  claim succeeds == @restores_frames(size)
   claim if fails FrameProblem(problem) { @frame_sources(size) fails problem }
 
   _ = @frame_sources(size)
@@ -137,12 +147,8 @@ fn Pattern.frame_sources(self, size: Int) -> List<Int> fails FrameProblem {
       }
   }
 
-  claim succeeds == every item in 0..size { comes_back(@shifts, @inverse().shifts, size, item) }
-  claim (fails FrameProblem.collision(_)) == not has_own_places(@shifts, size)
-  claim if fails FrameProblem.collision(pair) { shares_place(@shifts, size, pair) }
-  claim if fails FrameProblem.not_restored(item) {
-    0 <= item < size and not comes_back(@shifts, @inverse().shifts, size, item)
-  }
+  claim succeeds == @restores_frames(size)
+  claim if fails FrameProblem(problem) { @has_frame_problem(size, problem) }
 
   var sources = List.filled(size, -1)  // This is -1 for a place that has no item yet.
   for item in 0..size {

@@ -43,6 +43,9 @@ pub const max_position = 1 << 62
 pub type Shift = Int where -max_shift <= it <= max_shift
 pub type Position = Int where -max_position <= it <= max_position
 
+// The items in a codeword or a frame, or the ticks in a burst.
+pub type Length = Int where 1 <= it <= max_shift
+
 // The items at `first` and `second` would both be sent to `destination`.
 pub data Collision { first: Int, second: Int, destination: Int }
 
