@@ -12,6 +12,15 @@ type Batches { by_phase: List<Entry>, codeword_size: Length, first: Size }
 Batches is Iterator {
   // A batch is no wider than a codeword, so all of its codewords hold the item at its last index.
   fn next(edit self) -> Batch? {
+    // An importer needs these claims to prove that a loop over the batches ends.
+    claim @by_phase == old @by_phase and @codeword_size == old @codeword_size
+    claim (result is none) == (old @first >= @by_phase.size)
+    claim if result is some(batch) {
+      batch.first == old @first
+        and batch.first < @first <= min(batch.first + @codeword_size, @by_phase.size)
+        and batch.codewords == @by_phase[batch.first..@first]
+    }
+
     if @first >= @by_phase.size { return none }
     end = min(@first + @codeword_size, @by_phase.size)
     batch = Batch { first: @first, codewords: copy @by_phase[@first..end] }

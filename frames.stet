@@ -70,7 +70,6 @@ spec fn Pattern.has_frame_problem(self, size: Int, problem: FrameProblem) -> Boo
 // they can't be copied.
 pub fn Pattern.reorder_frame<T>(self, take frame: List<T>) -> List<T> fails FrameProblem {
   spec size = (old frame).size
-  spec inverse = @inverse().shifts
   claim never panics
   claim if succeeds {
     result.size == size and every item in 0..size {
@@ -83,15 +82,11 @@ pub fn Pattern.reorder_frame<T>(self, take frame: List<T>) -> List<T> fails Fram
   claim if fails FrameProblem(problem) { @has_frame_problem(size, problem) }
   claim if fails FrameProblem(problem) { @frame_sources(size) fails problem }
 
-  prove every item in 0..size {
-    if size % @period() == 0 { comes_back(@shifts, inverse, size, item) }
-  } by {
-    if size % @period() == 0 { whole_periods_come_back(@shifts, inverse, size, item) }
-  }
-
+  proof whole_periods_are_restored(self, size)
   sources = @frame_sources(frame.size)
 
-  // The items are moved and not copied, so they can be of any type.
+  // The items are moved and not copied, so they can be of a `unique type`. A refusal drops them, so
+  // they can't be of one that's `must finish`.
   var waiting = List<T?>(), reordered = List<T>()
   waiting.reserve(frame.size)
   for at, item in take frame {
@@ -109,8 +104,9 @@ pub fn Pattern.reorder_frame<T>(self, take frame: List<T>) -> List<T> fails Fram
       identical(waiting[sources[later]], some((old frame)[sources[later]]))
     }
 
-    edit slot = waiting.get(source) else panic("each source is in the frame")
-    reordered.push(slot.take() else panic("each item goes to just one place"))
+    // An index alone would copy the item, so it's taken out of an optional. The claims rule out the
+    // panic, but an optional has to be unwrapped somehow.
+    reordered.push(waiting[source].take() else panic("each item goes to just one place"))
   }
 
   reordered
@@ -130,13 +126,30 @@ pub fn Pattern.for_frames(self, size: Length) -> Pattern fails FrameProblem {
   claim succeeds == @restores_frames(size)
   claim if fails FrameProblem(problem) { @frame_sources(size) fails problem }
 
-  _ = @frame_sources(size)
-  shifts = List<Shift>.filled_by(size, item => @destination(item).floor_mod(size) - item)
+  @check_frame_size(size)
+  shifts = List<Shift>.filled_by(size, item => @place_in_frame(size, item) - item)
   prove every item in 0..size { landing(shifts, item) == wrapped(@shifts, size, item) }
   shortened(shifts)
 }
 
-// Returns the position of the item that goes to each place of a frame.
+// Refuses a size just as a frame of that size is refused.
+fn Pattern.check_frame_size(self, size: Length) fails FrameProblem {
+  // A whole number of periods is never refused, so it needs no work.
+  proof whole_periods_are_restored(self, size)
+  if size % @period() == 0 { return }
+
+  // Only the refusal is wanted. Making the shifts from these sources would take twice the memory,
+  // and in a large frame it's slower than working out each place again.
+  _ = @frame_sources(size)
+}
+
+fn Pattern.place_in_frame(self, size: Length, position: Position) -> Int {
+  claim result == wrapped(@shifts, size, position)
+
+  @destination(position).floor_mod(size)
+}
+
+// Returns the position of the item that goes to each place of a frame. Every refusal is made here.
 fn Pattern.frame_sources(self, size: Int) -> List<Int> fails FrameProblem {
   proved require 0 <= size <= max_shift
   claim if succeeds {
@@ -157,7 +170,7 @@ fn Pattern.frame_sources(self, size: Int) -> List<Int> fails FrameProblem {
       source == -1 or (0 <= source < item and wrapped(@shifts, size, source) == place)
     }
 
-    place = @destination(item).floor_mod(size)
+    place = @place_in_frame(size, item)
     if sources[place] >= 0 {
       fail :collision(Collision { first: sources[place], second: item, destination: place })
     }
@@ -172,7 +185,7 @@ fn Pattern.frame_sources(self, size: Int) -> List<Int> fails FrameProblem {
   // where the inverse may move it by the wrong amount.
   inverse = @inverse()
   for place, source in sources {
-    if inverse.destination(place).floor_mod(size) != source { fail :not_restored(source) }
+    if inverse.place_in_frame(size, place) != source { fail :not_restored(source) }
   }
 
   sources

@@ -14,7 +14,8 @@ data Rotation { start: Size, end: Size, above: Size }
 
 // Returns each phase's rotation, as it is before the first tick.
 fn share_out(pattern: Pattern, slot_count: Size) -> List<Rotation> {
-  proved require slot_count == pattern.storage()
+  // This is the storage. Calling `storage` here would have an importer prove that it returns.
+  proved require slot_count == pattern.schedule().crossings(pattern.period())
 
   spec schedule = pattern.schedule()
   claim result.size > 0

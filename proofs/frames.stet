@@ -14,3 +14,14 @@ proof fn whole_periods_come_back(shifts: [Int], inverse: [Int], size: Int, item:
   repeats_at_multiples(inverse, size, -laps, destination)
   phase_is_unique(moved(inverse, wrapped(shifts, size, item)), size, -laps, item)
 }
+
+proof fn whole_periods_are_restored(pattern: Pattern, size: Int) {
+  claim if size % pattern.period() == 0 { pattern.restores_frames(size) }
+
+  if size % pattern.period() == 0 {
+    inverse = pattern.inverse().shifts
+    prove every item in 0..size { comes_back(pattern.shifts, inverse, size, item) } by {
+      whole_periods_come_back(pattern.shifts, inverse, size, item)
+    }
+  }
+}
