@@ -38,3 +38,28 @@ fn main() {
 }
 END
 stet release
+
+# README.md says that a user's own function can claim that it never panics. Such claims are proved
+# again in the user's project, so the package's own proofs can pass while these fail.
+cat > src/main.stet <<'END'
+import streams/reorder { Length, Pattern, Reorderer }
+
+must only panic explicitly
+
+fn survived(pattern: Pattern, size: Length) -> Int {
+  claim never panics
+  claim terminates
+  claim if succeeds and size > 1 {
+    every codeword: Int { pattern.schedule().hits_at_most(size, codeword, result, 1) }
+  }
+
+  if pattern.longest_burst_survived(size, 1) is :up_to(length) { length } else { 0 }
+}
+
+fn main() {
+  pattern = reorder.transpose(2, 3)
+  var receiver = Reorderer<u16>.undoing(pattern)
+  Console.print("{survived(pattern, 5)} {receiver.step(1) else 0}")
+}
+END
+stet release
