@@ -1,4 +1,5 @@
-import ./plain { Moves }
+import ./generators { Moves, pattern_of, shifts_of }
+import ./plain
 
 test "the inverse takes each shift back where it lands" {
   expect from_shifts([5, 3, 1]).inverse().shifts == [-1, -3, -5]
@@ -7,7 +8,7 @@ test "the inverse takes each shift back where it lands" {
 }
 
 test "a pattern and its inverse undo each other" (moves: Moves) {
-  pattern = from_shifts(plain.shifts_of(moves))
+  pattern = pattern_of(moves)
   inverse = pattern.inverse()
   for at in -40..40 {
     expect inverse.destination(pattern.destination(at)) == at
@@ -25,7 +26,7 @@ test "patterns of different periods compose, in the order that's written" {
 }
 
 test "a composition moves each item as its parts do" (first: Moves, second: Moves) {
-  (a, b) = (plain.shifts_of(first), plain.shifts_of(second))
+  (a, b) = (shifts_of(first), shifts_of(second))
   both = from_shifts(a).then(from_shifts(b))
   for at in -40..40 {
     expect both.destination(at) == plain.destination(b, plain.destination(a, at))
@@ -35,7 +36,7 @@ test "a composition moves each item as its parts do" (first: Moves, second: Move
 }
 
 test "patterns form a group" (first: Moves, second: Moves, third: Moves) {
-  [a, b, c] = [first, second, third].map(moves => from_shifts(plain.shifts_of(moves))) else {
+  [a, b, c] = [first, second, third].map(moves => pattern_of(moves)) else {
     panic("there are three")
   }
 

@@ -1,4 +1,5 @@
-import ./plain { Amount, Amounts, Moves }
+import ./generators { Amount, Amounts, Moves, shifts_of }
+import ./plain
 
 type Side = Int where 1 <= it <= 8
 
@@ -10,7 +11,7 @@ test "a block repeats from the start of each block" {
 test "items may cross a block's boundaries" { expect block([-1, 1, 3]).shifts == [-1, 0, 1] }
 
 test "a block sends its items to their destinations" (moves: Moves) {
-  shifts = plain.shifts_of(moves)
+  shifts = shifts_of(moves)
   destinations = List.filled_by(shifts.size, item => plain.destination(shifts, item))
   expect block(destinations) == from_shifts(shifts)
 }
@@ -110,11 +111,11 @@ test "a huge interleaver that moves nothing is the identity" {
 
 // Running out of memory breaks no claim, so these two try counts of every size. They leave out only
 // the calls whose answer is a long cycle, which does need its memory.
-type Bits = Int where 0 <= it <= 60
+type CountBits = Int where 0 <= it <= 60
 
 const longest_built = 1 << 12
 
-test "any number of lanes needs memory only for the answer" (bits: Bits, step: Int) {
+test "any number of lanes needs memory only for the answer" (bits: CountBits, step: Int) {
   lanes = max(1, (1 << bits) - each(0, 1))
   longest_line = (lanes - 1).checked_mul(step)
   widest = longest_line?.checked_mul(lanes) else Int.max_value()
@@ -127,7 +128,10 @@ test "any number of lanes needs memory only for the answer" (bits: Bits, step: I
   }
 }
 
-test "any size of table needs memory only for the answer" (row_bits: Bits, column_bits: Bits) {
+test "any size of table needs memory only for the answer" (
+  row_bits: CountBits,
+  column_bits: CountBits,
+) {
   (rows, columns) = (1 << row_bits, 1 << column_bits)
   if row_bits + column_bits > 60 {
     expect transpose(rows, columns) fails :period_too_long(max_shift)

@@ -1,11 +1,9 @@
-import ./plain { Moves, Recording }
-
-type SmallSize = Int where 1 <= it <= 9
-type SmallLength = Int where 1 <= it <= 45
+import ./generators { Moves, SmallLength, SmallSize, pattern_of }
+import ./plain { Recording }
 
 // Runs a sender. Generated patterns and small codewords repeat together within 45 items, which have
 // all left 34 ticks later.
-fn record(pattern: Pattern) -> Recording {
+fn record_stream(pattern: Pattern) -> Recording {
   var sender = Reorderer<Int>.new(pattern)
   List.filled_by(100, tick => sender.step(tick))
 }
@@ -20,8 +18,8 @@ test "the quiet time is the longest that a codeword takes to leave" {
 }
 
 test "the quiet time is what a running sender needs" (moves: Moves, size: SmallSize) {
-  pattern = from_shifts(plain.shifts_of(moves))
-  expect pattern.quiet_time(size) == plain.quiet_time(record(pattern), size)
+  pattern = pattern_of(moves)
+  expect pattern.quiet_time(size) == plain.quiet_time(record_stream(pattern), size)
 }
 
 test "well-known interleavers survive the bursts that they're known for" {
@@ -48,8 +46,8 @@ test "a running sender survives the reported burst, and no longer one" (
   moves: Moves,
   size: SmallSize,
 ) {
-  pattern = from_shifts(plain.shifts_of(moves))
-  sent = record(pattern)
+  pattern = pattern_of(moves)
+  sent = record_stream(pattern)
   for mends in 0..=size {
     match pattern.longest_burst_survived(size, mends) {
       :up_to(length) => {
@@ -92,8 +90,8 @@ test "the worst burst is the first that a search of a running sender finds" (
   size: SmallSize,
   length: SmallLength,
 ) {
-  pattern = from_shifts(plain.shifts_of(moves))
-  sent = record(pattern)
+  pattern = pattern_of(moves)
+  sent = record_stream(pattern)
   (hits, codeword, first_tick) = worst(pattern, size, length)
   expect hits == plain.most_hit(sent, size, length)
   expect plain.first_burst(sent, size, length, hits) == (codeword, first_tick)

@@ -1,5 +1,6 @@
 import random
-import ./plain { Move }
+import ./generators { Move, shifts_of }
+import ./plain
 
 // Periods and codewords of these sizes fall on both sides of `is_worth_batching`.
 type MediumSize = Int where 1 <= it <= 120
@@ -8,7 +9,7 @@ type MediumSize = Int where 1 <= it <= 120
 fn drawn_shifts(period: MediumSize, seed: u32) -> List<Int> {
   var rng = random.new(seed)
   (scatter, cycles) = (rng.choice([1, 3, 10, 128]) else 1, rng.below(3))
-  plain.shifts_of(List.filled_by(period, item => Move {
+  shifts_of(List.filled_by(period, item => Move {
     rank: u8(item + rng.below(scatter)),
     cycles: rng.between(-cycles, cycles),
   }))

@@ -1,8 +1,7 @@
-import ./plain { Moves }
+import ./generators { Moves, SmallLength, SmallSize, pattern_of, shifts_of }
+import ./plain
 
-type SmallSize = Int where 1 <= it <= 9
 type SmallTick = Int where -40 <= it <= 40
-type SmallLength = Int where 1 <= it <= 40
 
 fn pairs(damage: [Erasures]) -> List<(Int, List<Int>)> {
   damage.map(erasures => (erasures.codeword, erasures.places))
@@ -23,7 +22,7 @@ test "the damage is what a search of the stream finds" (
   first_tick: SmallTick,
   length: SmallLength,
 ) {
-  shifts = plain.shifts_of(moves)
+  shifts = shifts_of(moves)
   expect pairs(from_shifts(shifts).damage(size, first_tick, length))
     == plain.damage(shifts, size, first_tick, length)
 }
@@ -33,7 +32,7 @@ test "the damage is what a running receiver finds spoiled" (
   size: SmallSize,
   length: SmallLength,
 ) {
-  pattern = from_shifts(plain.shifts_of(moves))
+  pattern = pattern_of(moves)
   first_tick = 40  // The sender's first gaps have all left by then.
   var sender = Reorderer<Bool>.new(pattern), receiver = Reorderer<Bool>.undoing(pattern)
   var received = List<Bool>()

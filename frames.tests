@@ -1,8 +1,8 @@
-import ./plain { Moves }
+import ./generators { Moves, SmallSize, pattern_of, shifts_of }
+import ./plain
 
 type Periods = Int where 0 <= it <= 5
 type FrameSize = Int where 0 <= it <= 14
-type SmallSize = Int where 1 <= it <= 9
 
 data Reading { sensor: Text, values: List<F64> }
 unique type Voucher { number: Int }
@@ -68,7 +68,7 @@ test "a frame of whole periods has each item at its place, and is restored" (
   moves: Moves,
   periods: Periods,
 ) {
-  shifts = plain.shifts_of(moves)
+  shifts = shifts_of(moves)
   pattern = from_shifts(shifts)
   frame = numbers(periods * pattern.period())
   sent = pattern.reorder_frame(frame)
@@ -111,7 +111,7 @@ test "a frame of any length is restored, or refused for a real fault" (
   moves: Moves,
   size: FrameSize,
 ) {
-  shifts = plain.shifts_of(moves)
+  shifts = shifts_of(moves)
   pattern = from_shifts(shifts)
   there = plain.frame_places(shifts, size)
   back = plain.frame_places(pattern.inverse().shifts, size)
@@ -169,7 +169,7 @@ test "the pattern for frames of one item moves nothing" {
 }
 
 // Sends frames back to back. Each item is its position in the stream.
-fn record(pattern: Pattern, size: Size, frames: Size) -> plain.Recording {
+fn record_frames(pattern: Pattern, size: Size, frames: Size) -> plain.Recording {
   var sent = plain.Recording()
   for frame in 0..frames {
     for item in pattern.reorder_frame(numbers(size)) { sent.push(frame * size + item) }
@@ -185,8 +185,8 @@ test "the answers about frames are what frames that are sent back to back do" (
   length: SmallSize,
 ) {
   if size == 0 { return }
-  pattern = from_shifts(plain.shifts_of(moves))
-  sent = record(pattern, size, codeword_size) catch _ { return }
+  pattern = pattern_of(moves)
+  sent = record_frames(pattern, size, codeword_size) catch _ { return }
   frames = pattern.for_frames(size)
   expect frames.worst_burst(codeword_size, length).hits
     == plain.most_hit(sent, codeword_size, length)
@@ -214,7 +214,7 @@ test "the pattern for frames moves every item as its frame does, or is refused a
   size: FrameSize,
 ) {
   if size == 0 { return }
-  pattern = from_shifts(plain.shifts_of(moves))
+  pattern = pattern_of(moves)
   sent = pattern.reorder_frame(numbers(size)) catch problem {
     expect pattern.for_frames(size) fails problem
     return

@@ -4,9 +4,6 @@
 // The answers are right for cycles whose sizes and shifts are well under this.
 const stretch = 100
 
-pub type Amount = Int where -6 <= it <= 6
-pub type Amounts = List<Amount> where 1 <= it.size <= 4
-
 pub fn destination(shifts: [Int], position: Int) -> Int {
   var at = position
   while at < 0 { at += shifts.size }
@@ -28,17 +25,6 @@ pub fn period(shifts: [Int]) -> Int {
   }
 
   step
-}
-
-// Few random cycles are free of collisions, so tests generate these. Any cycle that's free of them
-// can be made by permuting its phases, and then moving each item by some whole cycles.
-pub data Move { rank: u8, cycles: Cycles }
-pub type Cycles = Int where -2 <= it <= 2
-pub type Moves = List<Move> where 1 <= it.size <= 6
-
-pub fn shifts_of(moves: [Move]) -> List<Int> {
-  phases = List.filled_by(moves.size, item => item).sorted_by(item => moves[item].rank)
-  List.filled_by(moves.size, item => phases[item] - item + moves[item].cycles * moves.size)
 }
 
 pub fn delay(shifts: [Int]) -> Int {
@@ -101,8 +87,8 @@ pub fn most_hit(sent: Recording, codeword_size: Int, length: Int) -> Int {
   var most = 0
   for first_tick in 0..sent.size {
     var hits = List.filled(sent.size, 0)
-    for slot in sent[first_tick..].first_items(length) {
-      item = slot else continue
+    for entry in sent[first_tick..].first_items(length) {
+      item = entry else continue
       hits[item / codeword_size] += 1
     }
 
@@ -116,7 +102,7 @@ pub fn most_hit(sent: Recording, codeword_size: Int, length: Int) -> Int {
 // earliest such burst that begins on one of its items.
 pub fn first_burst(sent: Recording, codeword_size: Int, length: Int, hits: Int) -> (Int, Int)? {
   for codeword in 0..sent.size {
-    is_member = sent.map(slot => slot is some(item) and item / codeword_size == codeword)
+    is_member = sent.map(entry => entry is some(item) and item / codeword_size == codeword)
     for first_tick in 0..sent.size {
       burst = is_member[first_tick..].first_items(length)
       if burst[0] and burst.count(is_hit => is_hit) == hits { return (codeword, first_tick) }

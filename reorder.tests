@@ -1,4 +1,5 @@
-import ./plain { Amounts }
+import ./generators { Amounts }
+import ./plain
 
 test "shifts repeat in both directions" {
   pattern = from_shifts([5, 3, 1])

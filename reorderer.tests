@@ -1,5 +1,6 @@
 import random
-import ./plain { Move, Moves }
+import ./generators { Move, Moves, pattern_of, shifts_of }
+import ./plain
 
 type LongPeriod = Int where 7 <= it <= 200
 
@@ -37,7 +38,7 @@ test "a transpose comes out by columns, after its delay" {
 }
 
 test "each item leaves when it's due, from the reported storage" (moves: Moves, gaps: List<u8>) {
-  shifts = plain.shifts_of(moves)
+  shifts = shifts_of(moves)
   delay = plain.delay(shifts)
   var reorderer = Reorderer<Int>.new(from_shifts(shifts)), due = Map<Int, Int>()
   for tick in 0..256 {
@@ -51,7 +52,7 @@ test "each item leaves when it's due, from the reported storage" (moves: Moves, 
 }
 
 test "a second reorderer restores the stream, a fixed time later" (moves: Moves) {
-  pattern = from_shifts(plain.shifts_of(moves))
+  pattern = pattern_of(moves)
   var sender = Reorderer<Text>.new(pattern), receiver = Reorderer<Text>.undoing(pattern)
   latency = pattern.runnable().inverse().delay()
   for tick in 0..200 {
@@ -63,7 +64,7 @@ test "a second reorderer restores the stream, a fixed time later" (moves: Moves)
 test "long cycles run on time, and are restored" (period: LongPeriod, seed: u32) {
   var rng = random.new(seed)
   moves = List.filled_by(period, _ => Move { rank: u8(rng.below(256)), cycles: rng.below(5) - 2 })
-  shifts = plain.shifts_of(moves)
+  shifts = shifts_of(moves)
   expect_on_time(shifts, _ => rng.below(4) == 0)
   expect_restored(from_shifts(shifts))
 }
@@ -140,12 +141,12 @@ test "a second message comes back unchanged" {
 }
 
 test "any run of messages comes back unchanged" (moves: Moves, messages: List<Text>) {
-  var link = Link.new(from_shifts(plain.shifts_of(moves)))
+  var link = Link.new(pattern_of(moves))
   for message in messages { expect link.send(message) == message }
 }
 
 test "as many gaps as the latency leave both ends empty" (moves: Moves, message: Text) {
-  pattern = from_shifts(plain.shifts_of(moves))
+  pattern = pattern_of(moves)
   var link = Link.new(pattern), letters = Deque.of(message.char_list())
   for _ in 0..letters.size + pattern.latency() {
     _ = link.receiver.step(link.sender.step(letters.pop_front()))
@@ -165,7 +166,7 @@ test "a link's last message can be drained at each end alone" (
   first: Text,
   last: Text,
 ) {
-  var link = Link.new(from_shifts(plain.shifts_of(moves)))
+  var link = Link.new(pattern_of(moves))
   expect link.send(first) == first
   expect link.send_last(last) == last
 }
@@ -227,8 +228,8 @@ test "the sender for a series gives its very results, tick for tick" (
   second_moves: Moves,
   gaps: List<u8>,
 ) {
-  first = from_shifts(plain.shifts_of(first_moves))
-  second = from_shifts(plain.shifts_of(second_moves))
+  first = pattern_of(first_moves)
+  second = pattern_of(second_moves)
   var a = Reorderer<Int>.new(first), b = Reorderer<Int>.new(second)
   var both = Reorderer<Int>.new(in_series(first, second))
   for tick in 0..256 {

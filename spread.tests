@@ -1,7 +1,8 @@
-import ./plain { Moves }
+import ./generators { Moves, shifts_of }
+import ./plain
 
 type SmallReach = Int where 1 <= it <= 15
-type Bits = Int where 0 <= it <= 54
+type CycleBits = Int where 0 <= it <= 54
 
 test "delays and reversals leave neighbors together" {
   expect from_shifts(each([0], [9], [3, 1, -1, -3])).spread() == 1
@@ -26,7 +27,7 @@ test "the spread of the widest shifts doesn't overflow" {
 }
 
 test "the spread is the least that a search finds" (moves: Moves, reach: SmallReach) {
-  shifts = plain.shifts_of(moves)
+  shifts = shifts_of(moves)
   expect from_shifts(shifts).spread(reach) == plain.spread(shifts, reach)
   expect plain.far_spread(shifts, reach) == plain.spread(shifts, reach)
 }
@@ -36,9 +37,9 @@ test "a long reach is quick on a short cycle, however far its items move" {
   expect convolutional(2, 1 << 40).spread(1 << 40) == 2
 }
 
-test "the spread comes back for shifts and reaches of any size" (moves: Moves, bits: Bits) {
+test "the spread comes back for shifts and reaches of any size" (moves: Moves, bits: CycleBits) {
   cycles = 1 << bits
-  shifts = plain.shifts_of(moves)
+  shifts = shifts_of(moves)
   far = List.filled_by(shifts.size, item => shifts[item] + item * cycles * shifts.size)
   pattern = from_shifts(far)
 

@@ -1,4 +1,5 @@
-import ./plain { Moves }
+import ./generators { Moves, pattern_of, shifts_of }
+import ./plain
 
 test "the delay makes up for the item that moves earliest" {
   expect from_shifts([3, 1, -1, -3]).delay() == 3
@@ -11,7 +12,7 @@ test "a pattern that moves nothing earlier needs no delay" {
 }
 
 test "the delay is the first that a search finds" (moves: Moves) {
-  shifts = plain.shifts_of(moves)
+  shifts = shifts_of(moves)
   pattern = from_shifts(shifts)
   expect pattern.delay() == plain.delay(shifts)
   expect pattern.runnable() == from_shifts(shifts.map(shift => shift + plain.delay(shifts)))
@@ -30,7 +31,7 @@ test "a juggling pattern's storage is its balls" {
 }
 
 test "the storage is the most that a run holds" (moves: Moves) {
-  shifts = plain.shifts_of(moves)
+  shifts = shifts_of(moves)
   expect from_shifts(shifts).storage() == plain.storage(shifts)
 }
 
@@ -67,7 +68,7 @@ test "the cost is given even where the receiver is refused" {
 }
 
 test "the cost is what a running sender and receiver take" (moves: Moves) {
-  pattern = from_shifts(plain.shifts_of(moves))
+  pattern = pattern_of(moves)
   var sender = Reorderer<Int>.new(pattern), receiver = Reorderer<Int>.undoing(pattern)
   var held = 0, most_held = 0
   for tick in 0..200 {

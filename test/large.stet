@@ -1,10 +1,7 @@
 // Runs patterns of real and very large sizes through each operation, and prints how long each took.
 
 import reorder { Pattern, Reorderer }
-
-fn check(is_right: Bool, what: Str) {
-  if not is_right { panic("wrong answer: {what}") }
-}
+import ./checks { check }
 
 fn timed(name: Str, work: fn() fails reorder.Problem | reorder.FrameProblem) {
   start = Clock.monotonic()

@@ -3,10 +3,7 @@
 
 import random
 import reorder { Pattern }
-
-fn check(is_right: Bool, what: Str) {
-  if not is_right { panic("wrong answer: {what}") }
-}
+import ./checks { check }
 
 fn quickly<T>(question: Str, ask: fn() -> T fails reorder.Problem) -> T {
   start = Clock.monotonic()
