@@ -4,14 +4,17 @@ import ./plain
 
 type LongPeriod = Int where 7 <= it <= 200
 
-// Runs a stream with gaps for several cycles and then drains it, beside a table of when each item
+// This is several cycles and waits, and many more if those are short.
+fn ticks_to_run(period: Int, longest_wait: Int) -> Int { max(200, 3 * (period + longest_wait)) }
+
+// Runs a stream with gaps and then drains it for as long, beside a table of when each item
 // is due. The items are their ticks.
 fn expect_on_time(shifts: [Int], is_gap: fn(Int) -> Bool) {
   delay = max(0, -(shifts.min() else 0))
   longest_wait = (shifts.max() else 0) + delay
-  end = 3 * (shifts.size + longest_wait)
+  end = ticks_to_run(shifts.size, longest_wait)
   var reorderer = Reorderer<Int>.new(from_shifts(shifts)), due = Map<Int, Int>()
-  for tick in 0..end + longest_wait {
+  for tick in 0..2 * end {
     item: Int? = if tick < end and not is_gap(tick) { tick } else { none }
     if item is not none { due[plain.destination(shifts, tick) + delay] = tick }
     expect reorderer.step(item) == due.swap_remove(tick)
@@ -22,11 +25,14 @@ fn expect_on_time(shifts: [Int], is_gap: fn(Int) -> Bool) {
   expect reorderer.slots.size == shifts.sum() / shifts.size + delay
 }
 
-fn expect_restored(pattern: Pattern) {
-  var sender = Reorderer<Int>.new(pattern), receiver = Reorderer<Int>.undoing(pattern)
+// Sends the item for each tick, and expects it back a fixed time later.
+fn expect_restored<T: Owned + Equal>(pattern: Pattern, item_for: fn(Int) -> T) {
+  var sender = Reorderer<T>.new(pattern), receiver = Reorderer<T>.undoing(pattern)
   latency = (pattern.shifts.max() else 0) + pattern.delay()
-  for tick in 0..3 * (pattern.period() + latency) {
-    expect receiver.step(sender.step(tick)) == if tick < latency { none } else { tick - latency }
+  expect latency == pattern.runnable().inverse().delay()
+  for tick in 0..ticks_to_run(pattern.period(), latency) {
+    received = receiver.step(sender.step(some(item_for(tick))))
+    expect received == if tick < latency { none } else { some(item_for(tick - latency)) }
   }
 }
 
@@ -39,26 +45,12 @@ test "a transpose comes out by columns, after its delay" {
 
 test "each item leaves when it's due, from the reported storage" (moves: Moves, gaps: List<u8>) {
   shifts = shifts_of(moves)
-  delay = plain.delay(shifts)
-  var reorderer = Reorderer<Int>.new(from_shifts(shifts)), due = Map<Int, Int>()
-  for tick in 0..256 {
-    item: Int? = if tick < 200 and not gaps.has(u8(tick)) { tick } else { none }
-    if item is not none { due[plain.destination(shifts, tick) + delay] = tick }
-    expect reorderer.step(item) == due.swap_remove(tick)
-    expect reorderer.is_empty() == due.is_empty()
-  }
-
-  expect reorderer.is_empty() and reorderer.slots.size == plain.storage(shifts)
+  expect_on_time(shifts, tick => gaps.has(u8(tick)))
+  expect Reorderer<Int>.new(from_shifts(shifts)).slots.size == plain.storage(shifts)
 }
 
 test "a second reorderer restores the stream, a fixed time later" (moves: Moves) {
-  pattern = pattern_of(moves)
-  var sender = Reorderer<Text>.new(pattern), receiver = Reorderer<Text>.undoing(pattern)
-  latency = pattern.runnable().inverse().delay()
-  for tick in 0..200 {
-    received = receiver.step(sender.step("item {tick}"))
-    expect received == if tick < latency { none } else { some("item {tick - latency}") }
-  }
+  expect_restored(pattern_of(moves), tick => "item {tick}")
 }
 
 test "long cycles run on time, and are restored" (period: LongPeriod, seed: u32) {
@@ -66,7 +58,7 @@ test "long cycles run on time, and are restored" (period: LongPeriod, seed: u32)
   moves = List.filled_by(period, _ => Move { rank: u8(rng.below(256)), cycles: rng.below(5) - 2 })
   shifts = shifts_of(moves)
   expect_on_time(shifts, _ => rng.below(4) == 0)
-  expect_restored(from_shifts(shifts))
+  expect_restored(from_shifts(shifts), tick => tick)
 }
 
 test "cycles with many orbits, long waits or no waits run on time, and are restored" {
@@ -82,7 +74,7 @@ test "cycles with many orbits, long waits or no waits run on time, and are resto
   )
 
   expect_on_time(pattern.shifts, tick => tick % 11 == 3)
-  expect_restored(pattern)
+  expect_restored(pattern, tick => tick)
 }
 
 test "undoing can take more storage than the pattern does" {
@@ -101,37 +93,47 @@ test "an item that's itself none isn't taken for a gap" {
   expect reorderer.step(none) is some(none) and reorderer.is_empty()
 }
 
-type Link { sender: Reorderer<Char>, receiver: Reorderer<Char> }
+// One or more senders in series, and a receiver, with what it has given out of the latest message.
+type Link { senders: List<Reorderer<Char>>, receiver: Reorderer<Char>, received: Text = "" }
 
 fn Link.new(pattern: Pattern) -> Link {
-  Link { sender: Reorderer<Char>.new(pattern), receiver: Reorderer<Char>.undoing(pattern) }
+  Link { senders: [Reorderer<Char>.new(pattern)], receiver: Reorderer<Char>.undoing(pattern) }
 }
 
-// Sends a message, and ends it as `is_empty` says to. Returns what the receiver gives out.
-fn Link.send(edit self, message: Str) -> Text {
-  var letters = Deque.of(message.char_list()), received = ""
-  while not (letters.is_empty() and @sender.is_empty() and @receiver.is_empty()) {
-    sent = @sender.step(letters.pop_front())
-    if @receiver.step(sent) is some(letter) { received.push_char(letter) }
-  }
+fn Link.has_sent_all(self) -> Bool { @senders.all(sender => sender.is_empty()) }
 
-  received
+fn Link.is_empty(self) -> Bool { @has_sent_all() and @receiver.is_empty() }
+
+fn Link.receive(edit self, sent: Char?) {
+  if @receiver.step(sent) is some(letter) { @received.push_char(letter) }
+}
+
+fn Link.tick(edit self, letter: Char?) {
+  var sent = letter
+  for edit sender in @senders { sent = sender.step(sent) }
+  @receive(sent)
+}
+
+// Puts in a message's letters, one on each tick. The last of them may still be on their way.
+fn Link.begin(edit self, message: Str) {
+  @received.clear()
+  for letter in message.chars { @tick(letter) }
+}
+
+// Sends a message, and ends it as `Reorderer.is_empty` says to. Returns what the receiver gives
+// out.
+fn Link.send(edit self, message: Str) -> Text {
+  @begin(message)
+  while not @is_empty() { @tick(none) }
+  @received
 }
 
 // Drains each end alone, which uses the link up.
 fn Link.send_last(take self, message: Str) -> Text {
-  var sender = take @sender, receiver = take @receiver
-  var letters = Deque.of(message.char_list()), received = ""
-  while not (letters.is_empty() and sender.is_empty()) {
-    sent = sender.step(letters.pop_front())
-    if receiver.step(sent) is some(letter) { received.push_char(letter) }
-  }
-
-  while not receiver.is_empty() {
-    if receiver.step(none) is some(letter) { received.push_char(letter) }
-  }
-
-  received
+  @begin(message)
+  while not @has_sent_all() { @tick(none) }
+  while not @receiver.is_empty() { @receive(none) }
+  @received
 }
 
 test "a second message comes back unchanged" {
@@ -147,12 +149,10 @@ test "any run of messages comes back unchanged" (moves: Moves, messages: List<Te
 
 test "as many gaps as the latency leave both ends empty" (moves: Moves, message: Text) {
   pattern = pattern_of(moves)
-  var link = Link.new(pattern), letters = Deque.of(message.char_list())
-  for _ in 0..letters.size + pattern.latency() {
-    _ = link.receiver.step(link.sender.step(letters.pop_front()))
-  }
-
-  expect link.sender.is_empty() and link.receiver.is_empty()
+  var link = Link.new(pattern)
+  link.begin(message)
+  for _ in 0..pattern.latency() { link.tick(none) }
+  expect link.is_empty()
 }
 
 test "a second message comes back unchanged if each end is drained alone and both are made anew" {
@@ -176,22 +176,14 @@ fn in_series(first: Pattern, second: Pattern) -> Pattern {
   first.runnable().then(second.runnable())
 }
 
-// Sends a message through two senders, and then the receiver for their pattern.
-fn through_series(first: Pattern, second: Pattern, message: Str) -> Text {
-  var a = Reorderer<Char>.new(first), b = Reorderer<Char>.new(second)
-  var receiver = Reorderer<Char>.undoing(in_series(first, second))
-  var letters = Deque.of(message.char_list()), received = ""
-  while not (letters.is_empty() and a.is_empty() and b.is_empty() and receiver.is_empty()) {
-    sent = b.step(a.step(letters.pop_front()))
-    if receiver.step(sent) is some(letter) { received.push_char(letter) }
+test "one receiver restores what two senders in series give out" {
+  (first, second) = (transpose(2, 3), each(convolutional(3, 1), transpose(3, 2)))
+  var link = Link {
+    senders: [Reorderer<Char>.new(first), Reorderer<Char>.new(second)],
+    receiver: Reorderer<Char>.undoing(in_series(first, second)),
   }
 
-  received
-}
-
-test "one receiver restores what two senders in series give out" {
-  second = each(convolutional(3, 1), transpose(3, 2))
-  expect through_series(transpose(2, 3), second, "abcdefghijkl") == "abcdefghijkl"
+  expect link.send("abcdefghijkl") == "abcdefghijkl"
 }
 
 test "the pattern of a series has both senders' delays in its shifts" {
