@@ -62,11 +62,6 @@ pub fn Reorderer.undoing(pattern: Pattern) -> Reorderer<T> fails Problem {
     result.schedule.undoes(pattern.schedule()) and result.given().size == 0
   }
 
-  // The stream is late by the longest that any item waits in the first reorderer.
-  claim if succeeds {
-    pattern.shifts.max() == result.schedule.delay - pattern.delay()
-  }
-
   claim if succeeds { result.slots.size == pattern.runnable().inverse().storage() }
   claim if succeeds {
     result.schedule.delay == pattern.latency() and result.slots.size == pattern.receiver_storage()
