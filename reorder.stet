@@ -6,32 +6,39 @@
 
 pub module
 
-part period
-part blocks
-part algebra
-part timing
-part schedule
-part spread
-part bursts
-part by_codewords, one_codeword, extent
-part by_batches, one_batch
-part tally
-part damage
-part orbits
-part reorderer
-part frames
-part proofs/phases, proofs/cycles, proofs/sums
-part proofs/period
-part proofs/blocks
-part proofs/algebra
-part proofs/schedule, proofs/storage
-part proofs/spread
-part proofs/orbits
-part proofs/slots, proofs/undoing
-part proofs/cost
-part proofs/bursts, proofs/batches, proofs/tally
-part proofs/damage
-part proofs/frames
+// This file has `Pattern`, its limits and its problems. The rest of the code is grouped by job.
+
+// Making patterns.
+part period   // the shortest cycle
+part blocks   // blocks, tables and delay lines
+part algebra  // inverting and composing
+
+// Measuring them.
+part schedule  // the terms in which claims speak of ticks, storage and bursts
+part timing    // the delay, the storage and the latency
+part spread    // how far apart neighbors end up
+
+// Running them.
+part reorderer  // a live stream
+part orbits     // which of a Reorderer's slots each phase uses
+part frames     // a whole frame at once
+
+// Asking about bursts of errors.
+part bursts        // the three questions about every burst, which each choose a way of answering
+part by_codewords  // one way, which goes through the cycle a codeword at a time
+part one_codeword  // its work on each codeword
+part by_batches    // the other way, which takes overlapping codewords together
+part one_batch     // its work on each batch
+part tally         // the hits in each codeword of a batch
+part extent        // the first and last departures of a run of items, for both ways
+part damage        // what one actual burst has hit
+
+// The lemmas. The first line's are general, and the others' follow the four groups above.
+part proofs/phases, proofs/cycles, proofs/sums, proofs/schedule
+part proofs/period, proofs/blocks, proofs/algebra
+part proofs/storage, proofs/cost, proofs/spread
+part proofs/slots, proofs/undoing, proofs/orbits, proofs/frames
+part proofs/bursts, proofs/batches, proofs/tally, proofs/damage
 
 must only panic explicitly
 
