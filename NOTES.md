@@ -54,9 +54,7 @@
 - A collision names two positions that are 0 or more, the earlier first. In a pattern, the second
   may be in a later cycle than the first. In a frame, both are in the frame, and so is the place
   that they'd share.
-- `max_period` limits the least common multiple of the two periods in `then`, and rows times columns
-  in `transpose`, even if the result's shortest period would be less. It refuses a question about
-  bursts even if the answer needs no work, as when the code mends nothing or everything. For
-  `transpose` and those questions, a limit over 2^60 counts as 2^60.
+- A cycle that's over `max_period` is refused even if the result's shortest period would be less, or
+  the answer needs no work, as when the code mends nothing or everything.
 - Whether a frame is refused depends only on the pattern and the frame's length, even if the items
   that would be mixed up are equal.

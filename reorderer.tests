@@ -192,6 +192,11 @@ test "the pattern of a series has both senders' delays in its shifts" {
   expect in_series(transpose(2, 2), convolutional(4, 1)).shifts == [5, 14, 8, 1]
 }
 
+test "a series can reorder a stream although its patterns composed move nothing" {
+  (first, second) = (transpose(2, 3), transpose(3, 2))
+  expect first.then(second) == identity() and in_series(first, second) != identity()
+}
+
 test "a series can survive less than its patterns composed" {
   (first, second) = (transpose(2, 2), convolutional(4, 1))
   expect first.then(second).longest_burst_survived(2, 1) == :up_to(10)
