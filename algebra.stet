@@ -100,5 +100,6 @@ pub proof fn inverse_of_inverse(pattern: Pattern) {
     inverse_undoes(pattern.inverse(), moved(pattern.shifts, position))
   }
 
+  // The two move every item alike, and a pattern keeps only its shortest cycle.
   same_moves_are_equal(again, pattern)
 }

@@ -174,12 +174,9 @@ fn Pattern.worst_burst_by_batches(
       }
   } by {
     is_hit_like_its_phase(schedule, codeword_size, codeword, length, worst.hits)
-    is_hit_like_its_phase(schedule, codeword_size, codeword, length, worst.hits - 1)
   }
 
   example = @worst_burst_of_one_codeword(codeword_size, worst.codeword, length, @delay())
   prove not schedule.hits_at_most(codeword_size, worst.codeword, length, worst.hits - 1)
-  prove schedule.hits_at_most(codeword_size, worst.codeword, length, worst.hits)
-  prove example.hits == worst.hits
   example
 }

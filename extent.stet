@@ -35,11 +35,7 @@ fn Pattern.extent_of_run(self, from: EarlyPosition, to: EarlyPosition) -> Extent
   claim is_extent(@shifts, from, to, result)
 
   var extent = @extent_of_item(from)
-  for item in from + 1..to {
-    invariant is_extent(@shifts, from, item, extent)
-
-    extent = extent.joined(@extent_of_item(item))
-  }
+  for item in from + 1..to { extent = extent.joined(@extent_of_item(item)) }
 
   extent
 }

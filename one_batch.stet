@@ -47,6 +47,7 @@ fn Pattern.quiet_time_of_one_batch(self, batch: Batch, codeword_size: Length) ->
         or run_is_within(@shifts, batch.first + done, codeword_size, widest)
     }
 
+    // Some codeword so far takes just this long.
     invariant widest == 0 or any done in 0..index {
       batch.codewords[done] != no_codeword
         and not run_is_within(@shifts, batch.first + done, codeword_size, widest - 1)
@@ -122,6 +123,7 @@ fn Pattern.longest_burst_of_one_batch(
       codeword == no_codeword or at_most_among(order[..at], index, codeword_size, longest, mends)
     }
 
+    // The length is only cut when a burst one tick longer hits too many.
     invariant longest == limit or any index, codeword in batch.codewords {
       codeword != no_codeword and not at_most_among(order, index, codeword_size, longest + 1, mends)
     }

@@ -11,12 +11,7 @@ fn Pattern.quiet_time_of_one_codeword(self, codeword_size: Length, codeword: Int
   claim not schedule.leaves_within(codeword_size, codeword, result - 1)
 
   start = codeword * codeword_size
-  extent = @extent_of_run(start, start + codeword_size)
-  prove every item in start..start + codeword_size {
-    schedule.leaves(codeword_size, codeword, item - start) == moved(@shifts, item) + schedule.delay
-  }
-
-  extent.span()
+  @extent_of_run(start, start + codeword_size).span()
 }
 
 // Returns the destinations of a codeword's items, in the order that they leave.

@@ -130,9 +130,6 @@ proof fn run_is_counted(order: [Int], from: Int, to: Int, at: Int, more: Int) {
   require is_ascending(order), 0 <= at <= at + more < order.size
   require from <= order[at], order[at + more] < to
   claim count_between(order, from, to) > more
-
-  run = order[at..at + more + 1]
-  prove every destination in run { from <= destination < to }
 }
 
 proof fn spacing_limits_count(order: [Int], from: Int, to: Int, most: Int) {
