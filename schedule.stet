@@ -126,7 +126,7 @@ spec fn Schedule.is_quiet_time(self, codeword_size: Int, ticks: Int) -> Bool {
     and any codeword: Int { not @leaves_within(codeword_size, codeword, ticks - 1) }
 }
 
-// No burst of this length hits more than `mends` items of any codeword, but some longer one does.
+// No burst of this length hits more than `mends` items of a codeword, but one a tick longer can.
 spec fn Schedule.is_longest_burst(self, codeword_size: Int, mends: Int, length: Int) -> Bool {
   length >= 0
     and (every codeword: Int { @hits_at_most(codeword_size, codeword, length, mends) })
